@@ -1,0 +1,16 @@
+# Notes
+
+## Open questions about the spec
+- **When is a fold "complete"?** The spec doesn't say. Here it's complete once the data reaches the end of its test period and every test item has an outcome. Other folds are returned apart, and never as usable.
+- **What is "later data"?** Here it's items, added at the end of the list, that began no earlier than the time that the data had reached, and outcomes that became known no earlier than that time. A record of something earlier is a correction, and can change a complete fold.
+- **Is the gap part of the training length?** Here it isn't. It lies between a training period of the full length and the test period.
+- **May an outcome become known exactly one gap before the test period?** The spec forbids only "later than", so it may. With no gap, an outcome that arrives at the very start of the test period is trained on.
+- **What is "too small"?** The caller says how many training and test items a fold needs. The default is one of each.
+
+## Rules that must always hold
+1. I never train on an outcome that became known later than the safety gap before the test period.
+2. Items that began at the same time are never split between training and test.
+3. Adding later data never changes a fold that was already complete.
+4. No item goes missing. Each one that began within a fold is trained on, tested on, or purged for a reason that's true, and appears once.
+5. No fold goes missing, and none is offered as usable if it's too small or incomplete.
+6. The folds have the lengths, the step and the gap that I asked for.
