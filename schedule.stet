@@ -1,0 +1,121 @@
+// Where each fold lies in time. Nothing here looks at the items.
+
+part of walkforward
+
+// A rolling period keeps its length and moves. An expanding one has this length in the first fold,
+// and then keeps its start and grows.
+pub type Training = rolling(Duration) | expanding(Duration)
+
+pub data Plan {
+  training: Training,
+  // The length of each test period.
+  test: Duration,
+  // How far each test period starts after the one before.
+  step: Duration,
+  // The time between the end of a training period and the start of its test period.
+  gap: Duration,
+}
+
+// The times from `start` up to, but not including, `end`.
+pub data Period { start: Moment, end: Moment }
+
+// A fold's two periods. The safety gap lies between them.
+pub data Window { training: Period, test: Period }
+
+fn Training.length(self) -> Duration {
+  match self {
+    :rolling(length) | :expanding(length) => length
+  }
+}
+
+fn Plan.check(self) fails Problem {
+  claim succeeds == @is_valid()
+
+  if @training.length() <= 0s { fail :training_not_positive }
+  if @test <= 0s { fail :test_not_positive }
+  if @step <= 0s { fail :step_not_positive }
+  if @gap < 0s { fail :gap_negative }
+}
+
+// The windows of a plan whose first training period begins at `start`. There's one for each test
+// period that has begun by `as_of`.
+type Schedule { plan: Plan, start: Moment, as_of: Moment }
+  claim @plan.is_valid() and ends_in_time(@plan, @as_of)
+
+fn Schedule.new(plan: Plan, start: Moment, as_of: Moment) -> Schedule fails Problem {
+  claim succeeds == (plan.is_valid() and ends_in_time(plan, as_of))
+  claim if succeeds {
+    result.plan == plan and result.start == start and result.as_of == as_of
+  }
+
+  plan.check()
+
+  // A Moment's arithmetic clamps, which would silently shorten a test period.
+  if (as_of + plan.test) - as_of != plan.test { fail :past_end_of_time }
+  Schedule { plan, start, as_of }
+}
+
+fn Schedule.count(self) -> Int {
+  claim result >= 0
+  claim every number: Int {
+    if number >= 0 {
+      (number < result) == has_begun(@plan, @start, @as_of, number)
+    }
+  }
+
+  // This is in microseconds, since the sum of two Durations could clamp.
+  spare = (@as_of - @start).micros() - @plan.training.length().micros() - @plan.gap.micros()
+  if spare < 0 { 0 } else { spare / @plan.step.micros() + 1 }
+}
+
+fn Schedule.window(self, number: Int) -> Window {
+  proved require number >= 0 and has_begun(@plan, @start, @as_of, number)
+  claim is_window(result, @plan, @start, number)
+
+  moved = @start + @plan.step * number
+  training = Period {
+    start: match @plan.training {
+      :rolling(_) => moved
+      :expanding(_) => @start
+    },
+    end: moved + @plan.training.length(),
+  }
+
+  test_start = training.end + @plan.gap
+  Window { training, test: Period { start: test_start, end: test_start + @plan.test } }
+}
+
+// The claims' terms. They count in microseconds, where a claim's arithmetic is exact.
+
+pub spec fn Plan.is_valid(self) -> Bool {
+  first_training_micros(self) > 0 and @test > 0s and @step > 0s and @gap >= 0s
+}
+
+spec fn first_training_micros(plan: Plan) -> Int {
+  match plan.training {
+    :rolling(length) | :expanding(length) => length.micros()
+  }
+}
+
+// A test period that starts by `as_of` ends at a time that a Moment can hold.
+spec fn ends_in_time(plan: Plan, as_of: Moment) -> Bool {
+  as_of.micros() + plan.test.micros() <= 1 << 59
+}
+
+spec fn test_start_micros(plan: Plan, start: Moment, number: Int) -> Int {
+  start.micros() + first_training_micros(plan) + plan.gap.micros() + number * plan.step.micros()
+}
+
+spec fn has_begun(plan: Plan, start: Moment, as_of: Moment, number: Int) -> Bool {
+  test_start_micros(plan, start, number) <= as_of.micros()
+}
+
+spec fn is_window(window: Window, plan: Plan, start: Moment, number: Int) -> Bool {
+  window.test.start.micros() == test_start_micros(plan, start, number)
+    and window.test.end - window.test.start == plan.test
+    and window.test.start - window.training.end == plan.gap
+    and match plan.training {
+      :rolling(length) => window.training.end - window.training.start == length
+      :expanding(_) => window.training.start == start
+    }
+}

@@ -1,0 +1,54 @@
+const day = 24h
+
+fn on(days: Int) -> Moment { Moment.epoch() + day * days }
+
+fn period(start: Int, end: Int) -> Period { Period { start: on(start), end: on(end) } }
+
+// Its first fold trains on days 0 to 9, skips 10 and 11, and tests on 12 to 16.
+const rolling = Plan { training: :rolling(10 * day), test: 5 * day, step: 5 * day, gap: 2 * day }
+const expanding = Plan { ..rolling, training: :expanding(10 * day) }
+
+const first_moment = Moment.epoch() - (1 << 59) * 1us
+const last_moment = Moment.epoch() + (1 << 59) * 1us
+
+test "a rolling training period moves by the step" {
+  schedule = Schedule(rolling, on(0), on(30))
+  expect schedule.window(0) == Window { training: period(0, 10), test: period(12, 17) }
+  expect schedule.window(3) == Window { training: period(15, 25), test: period(27, 32) }
+}
+
+test "an expanding training period grows by the step" {
+  schedule = Schedule(expanding, on(0), on(30))
+  expect schedule.window(0) == Window { training: period(0, 10), test: period(12, 17) }
+  expect schedule.window(3) == Window { training: period(0, 25), test: period(27, 32) }
+}
+
+test "there's a window for each test period that has begun" {
+  expect Schedule(rolling, on(0), on(-5)).count() == 0
+  expect Schedule(rolling, on(0), on(12) - 1us).count() == 0
+  expect Schedule(rolling, on(0), on(12)).count() == 1
+  expect Schedule(rolling, on(0), on(17) - 1us).count() == 1
+  expect Schedule(rolling, on(0), on(17)).count() == 2
+}
+
+test "a plan with an impossible length is refused" {
+  bad = each(0s, -1us)
+  training = each(Training.rolling(bad), Training.expanding(bad))
+  expect Plan { ..rolling, training }.check() fails :training_not_positive
+  expect Plan { ..rolling, test: bad }.check() fails :test_not_positive
+  expect Plan { ..rolling, step: bad }.check() fails :step_not_positive
+  expect Plan { ..rolling, gap: -1us }.check() fails :gap_negative
+  Plan { ..rolling, gap: 0s }.check()
+}
+
+test "windows are exact from one end of time to the other" {
+  finest = Plan { training: :expanding(1us), test: 1us, step: 1us, gap: 0s }
+  schedule = Schedule(finest, first_moment, last_moment - 1us)
+  expect schedule.count() == (1 << 60) - 1
+  expect schedule.window(schedule.count() - 1) == Window {
+    training: Period { start: first_moment, end: last_moment - 1us },
+    test: Period { start: last_moment - 1us, end: last_moment },
+  }
+
+  expect Schedule(finest, first_moment, last_moment) fails :past_end_of_time
+}
