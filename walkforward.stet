@@ -3,7 +3,7 @@
 
 pub module
 
-part schedule
+part schedule, timeline
 
 // Why a plan or a list of items was refused.
 pub type Problem =
@@ -12,6 +12,7 @@ pub type Problem =
   | step_not_positive
   | gap_negative
   | past_end_of_time
+  | known_before_began(Size)  // The item's position in the list.
 
 Problem is Shown {
   fn text(self) -> Text {
@@ -21,6 +22,7 @@ Problem is Shown {
       :step_not_positive => "the step has to be more than zero"
       :gap_negative => "the safety gap can't be negative"
       :past_end_of_time => "a test period could end after the last time that a Moment can hold"
+      :known_before_began(position) => "the outcome of item {position} is known before it began"
     }
   }
 }

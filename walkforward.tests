@@ -52,3 +52,20 @@ test "windows are exact from one end of time to the other" {
 
   expect Schedule(finest, first_moment, last_moment) fails :past_end_of_time
 }
+
+fn item(began: Int, known: Int) -> Item { Item { began: on(began), known: on(known) } }
+
+fn open_item(began: Int) -> Item { Item { began: on(began), known: none } }
+
+test "items are found in order of time, and ties keep the caller's order" {
+  timeline = Timeline([item(5, 9), item(3, 3), open_item(5), item(7, 7), item(2, 8), item(5, 5)])
+  expect timeline.span() == (on(2), on(7))
+  expect timeline.within(period(3, 7)) == [1, 0, 2, 5]
+  expect timeline.within(period(5, 5)).is_empty()
+  expect timeline.within(period(8, 99)).is_empty()
+  expect Timeline([]).span() is none
+}
+
+test "an outcome that's known before its item began is refused" {
+  expect Timeline([item(1, 1), item(5, 4), item(3, 2)]) fails :known_before_began(1)
+}
