@@ -3,7 +3,7 @@
 
 pub module
 
-part schedule, timeline
+part schedule, timeline, purge
 
 // Why a plan or a list of items was refused.
 pub type Problem =

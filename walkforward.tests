@@ -69,3 +69,33 @@ test "items are found in order of time, and ties keep the caller's order" {
 test "an outcome that's known before its item began is refused" {
   expect Timeline([item(1, 1), item(5, 4), item(3, 2)]) fails :known_before_began(1)
 }
+
+const first_window = Window { training: period(0, 10), test: period(12, 17) }
+
+fn reason_for(began: Moment, known: Moment?) -> Reason? {
+  first_window.reason_to_purge(Item { began, known })
+}
+
+test "an outcome has to be known one gap before the test period" {
+  expect reason_for(on(3), on(10)) is none
+  expect reason_for(on(3), on(10) + 1us) == :known_in_gap
+  expect reason_for(on(3), on(12)) == :known_in_gap
+  expect reason_for(on(3), on(12) + 1us) == :unknown_at_test_start
+  expect reason_for(on(3), none) == :unknown_at_test_start
+}
+
+test "an item that began in the gap is purged, whenever its outcome came" {
+  expect reason_for(on(10) - 1us, on(10)) is none
+  expect reason_for(on(10), on(each(10, 11, 99))) == :began_in_gap
+  expect reason_for(on(11), none) == :began_in_gap
+}
+
+test "only items from the training period and the gap are trained on or purged" {
+  items = [item(11, 11), item(9, 9), item(-1, 99), item(2, 14), item(0, 1), item(12, 12)]
+  (training, purged) = Timeline(items).divide_past(first_window)
+  expect training == [4, 1]
+  expect purged == [
+    Purged { position: 3, reason: :unknown_at_test_start },
+    Purged { position: 0, reason: :began_in_gap },
+  ]
+}
