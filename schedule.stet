@@ -14,6 +14,12 @@ pub data Plan {
   step: Duration,
   // The time between the end of a training period and the start of its test period.
   gap: Duration,
+  // When the first training period starts. By default, that's when the earliest item began.
+  start: Moment? = none,
+  // A fold with fewer training items than this after purging is too small.
+  min_training: Size = 1,
+  // So is one with fewer test items than this.
+  min_test: Size = 1,
 }
 
 // The times from `start` up to, but not including, `end`.

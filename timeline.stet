@@ -29,12 +29,16 @@ fn Timeline.new(take items: List<Item>) -> Timeline fails Problem {
 
 fn Item.is_known_before_it_began(self) -> Bool { @known is some(known) and known < @began }
 
-// From when the first item began to when the last one did.
-fn Timeline.span(self) -> (Moment, Moment)? {
-  claim (result is none) == @items.is_empty()
-  claim if result is some((first, last)) { is_earliest(first, @items) and is_latest(last, @items) }
+fn Timeline.earliest(self) -> Moment? {
+  claim result == @items.map(item => item.began).min()
 
-  (@items[try @order.first()].began, @items[try @order.last()].began)
+  @items[try @order.first()].began
+}
+
+fn Timeline.latest(self) -> Moment? {
+  claim result == @items.map(item => item.began).max()
+
+  @items[try @order.last()].began
 }
 
 // The positions of the items that began in a period, in order of time.
@@ -68,12 +72,4 @@ spec fn comes_before(a: Int, b: Int, items: [Item]) -> Bool {
   0 <= a < items.size
     and 0 <= b < items.size
     and (items[a].began < items[b].began or (items[a].began == items[b].began and a < b))
-}
-
-spec fn is_earliest(time: Moment, items: [Item]) -> Bool {
-  (any item in items { item.began == time }) and every item in items { time <= item.began }
-}
-
-spec fn is_latest(time: Moment, items: [Item]) -> Bool {
-  (any item in items { item.began == time }) and every item in items { item.began <= time }
 }

@@ -3,7 +3,7 @@
 
 pub module
 
-part schedule, timeline, purge
+part schedule, timeline, purge, folds
 
 // Why a plan or a list of items was refused.
 pub type Problem =
@@ -25,4 +25,87 @@ Problem is Shown {
       :known_before_began(position) => "the outcome of item {position} is known before it began"
     }
   }
+}
+
+// Makes folds one at a time, so that only the one in use takes up memory.
+pub type Splitter {
+  timeline: Timeline,
+  // It's none if there are no items to take a missing `start` or `as_of` from.
+  schedule: Schedule?,
+}
+
+// `as_of` says that `items` has everything that began before that time. By default, it's when the
+// latest item began.
+pub fn Splitter.new(items: [Item], plan: Plan, as_of: Moment? = none) -> Splitter fails Problem {
+  claim succeeds == is_acceptable(items, plan, as_of)
+  claim if succeeds { result.is_for(items, plan, as_of) }
+
+  plan.check()
+  timeline = Timeline(items)
+  start = plan.start else timeline.earliest()
+  end = as_of else timeline.latest()
+  if start is some(from) and end is some(to) {
+    Splitter { timeline, schedule: Schedule(plan, from, to) }
+  } else {
+    Splitter { timeline, schedule: none }
+  }
+}
+
+// There's a fold for each test period that has begun, whether or not it can be used.
+pub fn Splitter.fold_count(self) -> Int {
+  claim result >= 0
+  claim every number: Int { (0 <= number < result) == @has_fold(number) }
+
+  if @schedule is some(schedule) { schedule.count() } else { 0 }
+}
+
+// Takes time in proportion to the size of the fold, after a binary search.
+pub fn Splitter.fold(self, number: Int) -> Fold {
+  require 0 <= number < @fold_count()
+  claim result.number == number and @is_own_fold(result)
+
+  schedule = @schedule else never
+  cut_fold(@timeline, schedule, number)
+}
+
+// The claims' terms.
+
+spec fn start_of(items: [Item], plan: Plan) -> Moment? {
+  plan.start else items.map(item => item.began).min()
+}
+
+spec fn end_of(items: [Item], as_of: Moment?) -> Moment? {
+  as_of else items.map(item => item.began).max()
+}
+
+spec fn is_acceptable(items: [Item], plan: Plan, as_of: Moment?) -> Bool {
+  plan.is_valid()
+    and (every item in items { item.known is not some(known) or item.began <= known })
+    and if start_of(items, plan) is not none and end_of(items, as_of) is some(end) {
+      ends_in_time(plan, end)
+    } else {
+      true
+    }
+}
+
+spec fn Splitter.is_for(self, items: [Item], plan: Plan, as_of: Moment?) -> Bool {
+  @timeline.items == items and match @schedule {
+    some(schedule) => schedule.plan == plan
+      and start_of(items, plan) == schedule.start
+      and end_of(items, as_of) == schedule.as_of
+    none => start_of(items, plan) is none or end_of(items, as_of) is none
+  }
+}
+
+spec fn Splitter.has_fold(self, number: Int) -> Bool {
+  @schedule is some(schedule)
+    and number >= 0
+    and has_begun(schedule.plan, schedule.start, schedule.as_of, number)
+}
+
+spec fn Splitter.is_own_fold(self, fold: Fold) -> Bool {
+  @schedule is some(schedule)
+    and is_window(fold.window, schedule.plan, schedule.start, fold.number)
+    and has_right_sets(fold, @timeline.items)
+    and has_right_status(fold, @timeline.items, schedule.plan, schedule.as_of)
 }

@@ -59,11 +59,11 @@ fn open_item(began: Int) -> Item { Item { began: on(began), known: none } }
 
 test "items are found in order of time, and ties keep the caller's order" {
   timeline = Timeline([item(5, 9), item(3, 3), open_item(5), item(7, 7), item(2, 8), item(5, 5)])
-  expect timeline.span() == (on(2), on(7))
+  expect timeline.earliest() == on(2) and timeline.latest() == on(7)
   expect timeline.within(period(3, 7)) == [1, 0, 2, 5]
   expect timeline.within(period(5, 5)).is_empty()
   expect timeline.within(period(8, 99)).is_empty()
-  expect Timeline([]).span() is none
+  expect Timeline([]).earliest() is none and Timeline([]).latest() is none
 }
 
 test "an outcome that's known before its item began is refused" {
@@ -98,4 +98,75 @@ test "only items from the training period and the gap are trained on or purged" 
     Purged { position: 3, reason: :unknown_at_test_start },
     Purged { position: 0, reason: :began_in_gap },
   ]
+}
+
+// One item a day from day 0, whose outcome is known a day later.
+fn daily(count: Size) -> List<Item> { List.filled_by(count, began => item(began, began + 1)) }
+
+test "a fold has its sets, and what was purged" {
+  var items = daily(18)
+  items[4].known = on(11)
+  items[6].known = on(40)
+  expect Splitter(items, rolling).fold(0) == Fold {
+    number: 0,
+    window: first_window,
+    training: [0, 1, 2, 3, 5, 7, 8, 9],
+    test: [12, 13, 14, 15, 16],
+    purged: [
+      Purged { position: 4, reason: :known_in_gap },
+      Purged { position: 6, reason: :unknown_at_test_start },
+      Purged { position: 10, reason: :began_in_gap },
+      Purged { position: 11, reason: :began_in_gap },
+    ],
+    status: :usable,
+  }
+}
+
+test "an item that was purged is trained on once its outcome is old enough" {
+  var items = daily(23)
+  items[6].known = on(14)
+  splitter = Splitter(items, expanding)
+  expect not splitter.fold(0).training.has(6) and splitter.fold(1).training.has(6)
+}
+
+test "a test period is open until an item or the caller says that it's over" {
+  expect Splitter(daily(17), rolling).fold(0).status == :test_period_open
+  expect Splitter(daily(18), rolling).fold(0).status == :usable
+  expect Splitter(daily(17), rolling, as_of: on(17)).fold(0).status == :usable
+  expect Splitter(daily(99), rolling, as_of: on(17) - 1us).fold(0).status == :test_period_open
+}
+
+test "a fold waits for the outcomes of its test items" {
+  var items = daily(18)
+  items[16].known = none
+  fold = Splitter(items, rolling).fold(0)
+  expect fold.status == :outcomes_pending and fold.test.has(16) and not fold.is_complete()
+}
+
+fn status_needing(min_training: Size, min_test: Size) -> Status {
+  var items = daily(18)
+  items[3].known = none
+  Splitter(items, Plan { ..rolling, min_training, min_test }).fold(0).status
+}
+
+test "a fold's size is judged after purging" {
+  expect status_needing(9, 5) == :usable
+  expect status_needing(10, 2) == :too_small(Shortage { training: 1, test: 0 })
+  expect status_needing(2, 6) == :too_small(Shortage { training: 0, test: 1 })
+  expect status_needing(12, 7) == :too_small(Shortage { training: 3, test: 2 })
+}
+
+test "a plan's start leaves out the items before it" {
+  fold = Splitter(daily(30), Plan { ..expanding, start: on(7) }).fold(0)
+  expect fold.window == Window { training: period(7, 17), test: period(19, 24) }
+  expect fold.training.first() == 7
+}
+
+test "with no items there are no folds, unless both ends are given" {
+  anchored = Plan { ..rolling, start: on(0) }
+  expect Splitter([], rolling, as_of: on(17)).fold_count() == 0
+  expect Splitter([], anchored).fold_count() == 0
+  status = Splitter([], anchored, as_of: on(17)).fold(0).status
+  expect status == :too_small(Shortage { training: 1, test: 1 })
+  expect Splitter([], Plan { ..rolling, step: 0s }) fails :step_not_positive
 }

@@ -1,0 +1,89 @@
+// A fold's sets, and whether it can be used.
+
+part of walkforward
+
+// Items are given by their positions in the caller's list. Each list is in the order that its items
+// began, and those that began together keep the caller's order.
+pub data Fold {
+  // Counts from 0, and includes the folds that can't be used.
+  number: Int,
+  window: Window,
+  training: List<Size>,
+  test: List<Size>,
+  purged: List<Purged>,
+  status: Status,
+}
+
+// A fold that's usable or too small is complete, and later data won't change it.
+pub type Status =
+  | usable
+  | too_small(Shortage)
+  | test_period_open  // The data doesn't reach the end of the test period yet.
+  | outcomes_pending  // The test period is over, but one of its items has no outcome yet.
+
+// How many more items each set would need. One of the two may be 0.
+pub data Shortage { training: Size, test: Size }
+
+pub fn Fold.is_complete(self) -> Bool { @status is :usable | :too_small(_) }
+
+fn cut_fold(timeline: Timeline, schedule: Schedule, number: Int) -> Fold {
+  proved require number >= 0 and has_begun(schedule.plan, schedule.start, schedule.as_of, number)
+  claim result.number == number and is_window(result.window, schedule.plan, schedule.start, number)
+  claim has_right_sets(result, timeline.items)
+  claim has_right_status(result, timeline.items, schedule.plan, schedule.as_of)
+
+  window = schedule.window(number)
+  (training, purged) = timeline.divide_past(window)
+  test = timeline.within(window.test)
+  status: Status = if schedule.as_of < window.test.end {
+    :test_period_open
+  } else if test.any(position => timeline.items[position].known is none) {
+    // Scoring only the items that have finished would favor those that finish quickly.
+    :outcomes_pending
+  } else {
+    schedule.plan.status_by_size(training.size, test.size)
+  }
+
+  Fold { number, window, training, test, purged, status }
+}
+
+fn Plan.status_by_size(self, training: Size, test: Size) -> Status {
+  if training >= @min_training and test >= @min_test { return :usable }
+  :too_small(Shortage {
+    training: max(@min_training - training, 0),
+    test: max(@min_test - test, 0),
+  })
+}
+
+// The claims' terms.
+
+spec fn is_test_set(test: [Size], window: Window, items: [Item]) -> Bool {
+  is_in_order(test, items)
+    and every position, item in items { test.has(position) == window.test.has(item.began) }
+}
+
+spec fn has_right_sets(fold: Fold, items: [Item]) -> Bool {
+  is_training_set(fold.training, fold.window, items)
+    and is_test_set(fold.test, fold.window, items)
+    and is_purged_set(fold.purged, fold.window, items)
+}
+
+spec fn has_all_outcomes(period: Period, items: [Item]) -> Bool {
+  every item in items { not period.has(item.began) or item.known is not none }
+}
+
+spec fn has_right_status(fold: Fold, items: [Item], plan: Plan, as_of: Moment) -> Bool {
+  is_over = fold.window.test.end <= as_of
+  has_outcomes = has_all_outcomes(fold.window.test, items)
+  is_enough = fold.training.size >= plan.min_training and fold.test.size >= plan.min_test
+  match fold.status {
+    :test_period_open => not is_over
+    :outcomes_pending => is_over and not has_outcomes
+    :usable => is_over and has_outcomes and is_enough
+    :too_small(shortage) => is_over
+      and has_outcomes
+      and not is_enough
+      and fold.training.size + shortage.training == max(fold.training.size, plan.min_training)
+      and fold.test.size + shortage.test == max(fold.test.size, plan.min_test)
+  }
+}
