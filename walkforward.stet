@@ -27,6 +27,42 @@ Problem is Shown {
   }
 }
 
+// Every fold is in one of these lists, and each list is in order of time.
+pub data Split {
+  usable: List<Fold>,
+  too_small: List<Fold>,
+  // Later data may still change these.
+  incomplete: List<Fold>,
+}
+
+// Makes all the folds at once. `as_of` says that `items` has everything that began before that
+// time. By default, it's when the latest item began.
+pub fn split(items: [Item], plan: Plan, as_of: Moment? = none) -> Split fails Problem {
+  claim succeeds == is_acceptable(items, plan, as_of)
+  claim if succeeds { has_only_right_folds(result, items, plan, as_of) }
+  claim if succeeds {
+    every number: Int {
+      result.has_number(number) == is_laid_out(number, items, plan, as_of)
+    }
+  }
+
+  splitter = Splitter(items, plan, as_of)
+  var folds = Split { usable: [], too_small: [], incomplete: [] }
+  for number in 0..splitter.fold_count() {
+    invariant has_only_right_folds(folds, items, plan, as_of)
+    invariant every other: Int { folds.has_number(other) == (0 <= other < number) }
+
+    fold = splitter.fold(number)
+    match fold.status {
+      :usable => folds.usable.push(fold)
+      :too_small(_) => folds.too_small.push(fold)
+      :test_period_open | :outcomes_pending => folds.incomplete.push(fold)
+    }
+  }
+
+  folds
+}
+
 // Makes folds one at a time, so that only the one in use takes up memory.
 pub type Splitter {
   timeline: Timeline,
@@ -34,8 +70,7 @@ pub type Splitter {
   schedule: Schedule?,
 }
 
-// `as_of` says that `items` has everything that began before that time. By default, it's when the
-// latest item began.
+// Takes the same arguments as `split`.
 pub fn Splitter.new(items: [Item], plan: Plan, as_of: Moment? = none) -> Splitter fails Problem {
   claim succeeds == is_acceptable(items, plan, as_of)
   claim if succeeds { result.is_for(items, plan, as_of) }
@@ -108,4 +143,40 @@ spec fn Splitter.is_own_fold(self, fold: Fold) -> Bool {
     and is_window(fold.window, schedule.plan, schedule.start, fold.number)
     and has_right_sets(fold, @timeline.items)
     and has_right_status(fold, @timeline.items, schedule.plan, schedule.as_of)
+}
+
+spec fn is_laid_out(number: Int, items: [Item], plan: Plan, as_of: Moment?) -> Bool {
+  start_of(items, plan) is some(start)
+    and end_of(items, as_of) is some(end)
+    and number >= 0
+    and has_begun(plan, start, end, number)
+}
+
+spec fn is_fold_of(fold: Fold, items: [Item], plan: Plan, as_of: Moment?) -> Bool {
+  start_of(items, plan) is some(start)
+    and end_of(items, as_of) is some(end)
+    and is_window(fold.window, plan, start, fold.number)
+    and has_right_sets(fold, items)
+    and has_right_status(fold, items, plan, end)
+}
+
+spec fn Split.has_number(self, number: Int) -> Bool {
+  (any fold in @usable { fold.number == number })
+    or (any fold in @too_small { fold.number == number })
+    or (any fold in @incomplete { fold.number == number })
+}
+
+spec fn are_folds_of(folds: [Fold], items: [Item], plan: Plan, as_of: Moment?) -> Bool {
+  (every fold in folds { is_fold_of(fold, items, plan, as_of) }) and every j in 0..folds.size {
+    every i in 0..j { folds[i].number < folds[j].number }
+  }
+}
+
+spec fn has_only_right_folds(folds: Split, items: [Item], plan: Plan, as_of: Moment?) -> Bool {
+  are_folds_of(folds.usable, items, plan, as_of)
+    and are_folds_of(folds.too_small, items, plan, as_of)
+    and are_folds_of(folds.incomplete, items, plan, as_of)
+    and (every fold in folds.usable { fold.status is :usable })
+    and (every fold in folds.too_small { fold.status is :too_small(_) })
+    and every fold in folds.incomplete { fold.status is :test_period_open | :outcomes_pending }
 }

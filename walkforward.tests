@@ -170,3 +170,42 @@ test "with no items there are no folds, unless both ends are given" {
   expect status == :too_small(Shortage { training: 1, test: 1 })
   expect Splitter([], Plan { ..rolling, step: 0s }) fails :step_not_positive
 }
+
+fn numbers(folds: [Fold]) -> List<Int> { folds.map(fold => fold.number) }
+
+test "split sorts the folds into usable, too small and incomplete" {
+  var items = daily(35)
+  items[23].known = none
+  items.remove_range(17, 22)
+  folds = split(items, rolling)
+  expect numbers(folds.usable) == [0, 3]
+  expect numbers(folds.too_small) == [1]
+  expect numbers(folds.incomplete) == [2, 4]
+}
+
+test "data that doesn't reach a test period gives no folds" {
+  expect split(daily(each(0, 1, 12)), rolling)
+    == Split { usable: [], too_small: [], incomplete: [] }
+}
+
+test "a step may differ from the test length" {
+  overlapping = split(daily(20), Plan { ..rolling, test: 3 * day, step: 2 * day })
+  expect overlapping.usable.map(fold => fold.test) == [[12, 13, 14], [14, 15, 16], [16, 17, 18]]
+
+  spaced = split(daily(20), Plan { ..rolling, test: 2 * day, step: 5 * day })
+  expect spaced.usable.map(fold => fold.test) == [[12, 13], [17, 18]]
+}
+
+test "with no gap, items that began at the boundary are all tested" {
+  items = [item(10, 10), item(0, 10), item(10, 12), item(10, 10), item(15, 15)]
+  fold = split(items, Plan { ..rolling, gap: 0s }).usable[0]
+  expect fold.training == [1] and fold.test == [0, 2, 3] and fold.purged.is_empty()
+}
+
+test "a refusal says what's wrong" {
+  problem = each(
+    (Problem.known_before_began(7), "the outcome of item 7 is known before it began"),
+    (Problem.gap_negative, "the safety gap can't be negative"),
+  )
+  expect "{problem.0}" == problem.1
+}
