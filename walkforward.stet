@@ -3,7 +3,7 @@
 
 pub module
 
-part schedule, timeline, purge, folds
+part schedule, timeline, purge, folds, promises
 
 // Why a plan or a list of items was refused.
 pub type Problem =
