@@ -42,3 +42,179 @@ pub proof fn splitter_never_leaks(items: [Item], plan: Plan, as_of: Moment?, num
     }
   }
 }
+
+// `after` is `before` with more items at its end and some missing outcomes filled in, and none of
+// that is earlier than `time`.
+spec fn adds_only_later_data(before: [Item], after: [Item], time: Moment) -> Bool {
+  before.size <= after.size
+    and (every position in before.size..after.size { after[position].began >= time })
+    and every position, item in before {
+      after[position].began == item.began
+        and (after[position].known == item.known
+          or (item.known is none and after[position].known is some(known) and known >= time))
+    }
+}
+
+// A second call has only later data than the first, and doesn't move `as_of` back. Leaving `as_of`
+// out of both calls is always fine.
+spec fn is_later_call(before: [Item], as_of: Moment?, after: [Item], later: Moment?) -> Bool {
+  end_of(before, as_of) is some(reached)
+    and adds_only_later_data(before, after, reached)
+    and ((as_of is none and later is none)
+      or (end_of(after, later) is some(now) and now >= reached))
+}
+
+// Adding later data never changes a fold that was already complete.
+pub proof fn split_keeps_complete_folds(
+  before: [Item],
+  as_of: Moment?,
+  after: [Item],
+  later: Moment?,
+  plan: Plan,
+) {
+  require is_later_call(before, as_of, after, later)
+  claim if split(before, plan, as_of) returns first and split(after, plan, later) returns second {
+    (every fold in first.usable { second.usable.has(fold) })
+      and every fold in first.too_small { second.too_small.has(fold) }
+  }
+
+  if split(before, plan, as_of) returns first and split(after, plan, later) returns second {
+    prove every fold in first.usable { second.usable.has(fold) } by {
+      complete_fold_is_kept(fold, second, before, as_of, after, later, plan)
+    }
+
+    prove every fold in first.too_small { second.too_small.has(fold) } by {
+      complete_fold_is_kept(fold, second, before, as_of, after, later, plan)
+    }
+  }
+}
+
+pub proof fn splitter_keeps_complete_folds(
+  before: [Item],
+  as_of: Moment?,
+  after: [Item],
+  later: Moment?,
+  plan: Plan,
+  number: Int,
+) {
+  require is_later_call(before, as_of, after, later)
+  claim if Splitter(before, plan, as_of) returns first
+      and Splitter(after, plan, later) returns second {
+    if 0 <= number < first.fold_count() and first.fold(number).is_complete() {
+      number < second.fold_count() and second.fold(number) == first.fold(number)
+    }
+  }
+
+  if Splitter(before, plan, as_of) returns first and Splitter(after, plan, later) returns second {
+    if 0 <= number < first.fold_count() and first.fold(number).is_complete() {
+      layout_is_kept(number, before, as_of, after, later, plan)
+      complete_fold_is_fixed(
+        first.fold(number),
+        second.fold(number),
+        before,
+        as_of,
+        after,
+        later,
+        plan,
+      )
+    }
+  }
+}
+
+proof fn complete_fold_is_kept(
+  fold: Fold,
+  second: Split,
+  before: [Item],
+  as_of: Moment?,
+  after: [Item],
+  later: Moment?,
+  plan: Plan,
+) {
+  require plan.is_valid(), is_later_call(before, as_of, after, later)
+  require is_laid_out(fold.number, before, plan, as_of),
+    is_fold_of(fold, before, plan, as_of),
+    fold.is_complete()
+  require has_only_right_folds(second, after, plan, later)
+  require second.has_number(fold.number) == is_laid_out(fold.number, after, plan, later)
+  claim if fold.status is :usable { second.usable.has(fold) } else { second.too_small.has(fold) }
+
+  layout_is_kept(fold.number, before, as_of, after, later, plan)
+  if second.usable.first_where(again => again.number == fold.number) is some(again) {
+    complete_fold_is_fixed(fold, again, before, as_of, after, later, plan)
+  }
+
+  if second.too_small.first_where(again => again.number == fold.number) is some(again) {
+    complete_fold_is_fixed(fold, again, before, as_of, after, later, plan)
+  }
+
+  if second.incomplete.first_where(again => again.number == fold.number) is some(again) {
+    complete_fold_is_fixed(fold, again, before, as_of, after, later, plan)
+  }
+}
+
+// Once there's a fold, later items come after the earliest one, so they can't move the windows.
+proof fn layout_is_kept(
+  number: Int,
+  before: [Item],
+  as_of: Moment?,
+  after: [Item],
+  later: Moment?,
+  plan: Plan,
+) {
+  require plan.is_valid(), is_later_call(before, as_of, after, later)
+  require is_laid_out(number, before, plan, as_of)
+  claim start_of(after, plan) == start_of(before, plan)
+  claim end_of(before, as_of) is some(reached)
+    and end_of(after, later) is some(now)
+    and now >= reached
+  claim is_laid_out(number, after, plan, later)
+}
+
+proof fn complete_fold_is_fixed(
+  fold: Fold,
+  again: Fold,
+  before: [Item],
+  as_of: Moment?,
+  after: [Item],
+  later: Moment?,
+  plan: Plan,
+) {
+  require plan.is_valid(), is_later_call(before, as_of, after, later)
+  require is_laid_out(fold.number, before, plan, as_of),
+    is_fold_of(fold, before, plan, as_of),
+    fold.is_complete()
+  require again.number == fold.number, is_fold_of(again, after, plan, later)
+  claim again == fold
+
+  layout_is_kept(fold.number, before, as_of, after, later, plan)
+  prove again.window == fold.window
+  prove adds_only_later_data(before, after, fold.window.test.end)
+  sets_are_fixed(fold, again, before, after)
+  prove has_all_outcomes(fold.window.test, after)
+}
+
+proof fn sets_are_fixed(fold: Fold, again: Fold, before: [Item], after: [Item]) {
+  require again.window == fold.window
+  require fold.window.training.end <= fold.window.test.start < fold.window.test.end
+  require adds_only_later_data(before, after, fold.window.test.end)
+  require has_right_sets(fold, before), has_right_sets(again, after)
+  claim again.training == fold.training
+  claim again.test == fold.test
+  claim again.purged == fold.purged
+
+  one_order(fold.training, again.training, before, after)
+  one_order(fold.test, again.test, before, after)
+  one_order(positions_of(fold.purged), positions_of(again.purged), before, after)
+  prove every i in 0..fold.purged.size { again.purged[i] == fold.purged[i] }
+}
+
+// The same positions can be put in order in only one way.
+proof fn one_order(first: [Size], second: [Size], before: [Item], after: [Item]) {
+  require is_in_order(first, before), is_in_order(second, after), before.size <= after.size
+  require every position, item in before { after[position].began == item.began }
+  require every position in first { second.has(position) }
+  require every position in second { first.has(position) }
+  claim first == second
+
+  same_members_sorted(first, second, (a, b) => comes_before(a, b, after))
+}

@@ -209,3 +209,24 @@ test "a refusal says what's wrong" {
   )
   expect "{problem.0}" == problem.1
 }
+
+test "later data leaves a complete fold as it was" {
+  var items = daily(18)
+  items[5].known = none
+  plan = each(rolling, expanding)
+  before = split(items, plan)
+
+  // The new item ties with the latest one, right at the end of the first test period.
+  items[5].known = on(17)
+  items.extend([item(17, 17), item(40, 41)])
+  after = split(items, plan)
+  expect before.usable.size == 1 and after.usable[0] == before.usable[0]
+}
+
+test "a fold that was waiting for an outcome becomes usable" {
+  var items = daily(18)
+  items[16].known = none
+  expect split(items, rolling).usable.is_empty()
+  items[16].known = on(20)
+  expect numbers(split(items, rolling).usable) == [0]
+}
