@@ -1,0 +1,160 @@
+// Compares the package, as a user sees it, with a slow model that counts in whole hours and looks
+// at every item for every fold.
+
+import walkforward { Fold, Item, Period, Plan, Purged, Shortage, Split, Splitter, Status, Window }
+
+// The ranges are small, so that times often tie and land on boundaries.
+type Hour = Int where -3 <= it <= 14
+type Wait = Int where 0 <= it <= 5
+type Length = Int where 1 <= it <= 4
+type Few = Int where 0 <= it <= 2
+
+data Row { began: Hour, wait: Wait? }
+
+data Settings {
+  is_rolling: Bool,
+  training: Length,
+  test: Length,
+  step: Length,
+  gap: Few,
+  start: Hour?,
+  min_training: Few,
+  min_test: Few,
+}
+
+fn at(hour: Int) -> Moment { Moment.epoch() + 1h * hour }
+
+fn Row.item(self) -> Item {
+  Item { began: at(@began), known: @wait.map(wait => at(@began + wait)) }
+}
+
+fn Settings.plan(self) -> Plan {
+  Plan {
+    training: if @is_rolling { :rolling(1h * @training) } else { :expanding(1h * @training) },
+    test: 1h * @test,
+    step: 1h * @step,
+    gap: 1h * @gap,
+    start: @start.map(hour => at(hour)),
+    min_training: @min_training,
+    min_test: @min_test,
+  }
+}
+
+fn model(rows: [Row], settings: Settings, as_of: Hour?) -> List<Fold> {
+  var folds = List<Fold>()
+  hours = rows.map(row => row.began)
+  start = (settings.start else hours.min()) else return folds
+  now = (as_of else hours.max()) else return folds
+
+  var from: Int = start, until: Int = start + settings.training
+  while until + settings.gap <= now {
+    folds.push(model_fold(rows, settings, folds.size, from, until, now))
+    until += settings.step
+    if settings.is_rolling { from += settings.step }
+  }
+
+  folds
+}
+
+fn model_fold(
+  rows: [Row],
+  settings: Settings,
+  number: Int,
+  from: Int,
+  until: Int,
+  now: Int,
+) -> Fold {
+  test_start = until + settings.gap
+  test_end = test_start + settings.test
+  var training = List<Size>(), test = List<Size>(), purged = List<Purged>(), is_waiting = false
+  for hour in from..test_end {
+    for position, row in rows {
+      if row.began != hour { continue }
+      if hour >= test_start {
+        test.push(position)
+        if row.wait is none { is_waiting = true }
+      } else if hour >= until {
+        purged.push(Purged { position, reason: :began_in_gap })
+      } else if row.wait is some(wait) and hour + wait + settings.gap <= test_start {
+        training.push(position)
+      } else if row.wait is some(wait) and hour + wait <= test_start {
+        purged.push(Purged { position, reason: :known_in_gap })
+      } else {
+        purged.push(Purged { position, reason: :unknown_at_test_start })
+      }
+    }
+  }
+
+  shortage = Shortage {
+    training: max(0, settings.min_training - training.size),
+    test: max(0, settings.min_test - test.size),
+  }
+
+  var status = Status.usable
+  if shortage.training + shortage.test > 0 { status = :too_small(shortage) }
+  if is_waiting { status = :outcomes_pending }
+  if now < test_end { status = :test_period_open }
+
+  window = Window {
+    training: Period { start: at(from), end: at(until) },
+    test: Period { start: at(test_start), end: at(test_end) },
+  }
+
+  Fold { number, window, training, test, purged, status }
+}
+
+test "the folds are the model's" (rows: List<Row>, settings: Settings, as_of: Hour?) {
+  expected = model(rows, settings, as_of)
+  items = rows.map(row => row.item())
+  now = as_of.map(hour => at(hour))
+  expect walkforward.split(items, settings.plan(), now) == Split {
+    usable: expected.filter(fold => fold.status is :usable),
+    too_small: expected.filter(fold => fold.status is :too_small(_)),
+    incomplete: expected.filter(fold => fold.status is :test_period_open | :outcomes_pending),
+  }
+
+  splitter = Splitter(items, settings.plan(), now)
+  expect List.filled_by(Size(splitter.fold_count()), number => splitter.fold(number)) == expected
+}
+
+// What someone who kept records would have had just before an hour.
+fn seen_before(items: [Item], hour: Int) -> List<Item> {
+  items.filter(item => item.began < at(hour)).map(item => {
+    if item.known is some(known) and known < at(hour) { item } else { Item { ..item, known: none } }
+  })
+}
+
+test "replaying history never changes a complete fold" (rows: List<Row>, settings: Settings) {
+  items = rows.sorted_by(row => row.began).map(row => row.item())
+  as_of_is_given = each(false, true)
+  var complete = List<Fold>()
+  for hour in -3..=21 {
+    as_of: Moment? = if as_of_is_given { at(hour) } else { none }
+    folds = walkforward.split(seen_before(items, hour), settings.plan(), as_of)
+    latest = folds.usable + folds.too_small
+    expect complete.all(fold => latest.has(fold))
+    complete = latest
+  }
+}
+
+test "any times and lengths give exact folds or a refusal" (items: List<Item>, plan: Plan) {
+  splitter = Splitter(items, plan) catch problem {
+    expect match problem {
+      :training_not_positive =>
+        plan.training is :rolling(length) | :expanding(length) and length <= 0s
+      :test_not_positive => plan.test <= 0s
+      :step_not_positive => plan.step <= 0s
+      :gap_negative => plan.gap < 0s
+      :past_end_of_time => items.any(item => item.began.micros() + plan.test.micros() > 1 << 59)
+      :known_before_began(position) =>
+        items[position].known is some(known) and known < items[position].began
+    }
+
+    return
+  }
+
+  if splitter.fold_count() == 0 { return }
+  window = splitter.fold(splitter.fold_count() - 1).window
+  expect window.test.end - window.test.start == plan.test
+  expect window.test.start - window.training.end == plan.gap
+}
