@@ -1,0 +1,40 @@
+// Splits a million shuffled items, to show that the time follows the size of the folds and not the
+// number of folds times the number of items.
+
+import random
+import walkforward { Item, Plan, Splitter }
+
+const count = 1_000_000
+
+fn main() {
+  // One item a minute, whose outcome takes ten minutes.
+  var items = List.filled_by(count, n => {
+    began = Moment.epoch() + 1m * n
+    Item { began, known: began + 10m }
+  })
+
+  var rng = random.new(1)
+  rng.shuffle(edit items)
+
+  // Each fold purges the 5 items in the gap, and the 9 before it.
+  rolling = Plan { training: :rolling(95m), test: 10m, step: 10m, gap: 5m }
+  folds = walkforward.split(items, rolling)
+  if folds.usable.size != 99_989 or folds.incomplete.size != 1 {
+    panic("a rolling fold is missing")
+  }
+
+  if folds.usable.any(
+    fold => (fold.training.size, fold.purged.size, fold.test.size) != (86, 14, 10)
+  ) {
+    panic("a rolling fold has the wrong items")
+  }
+
+  splitter =
+    Splitter(items, Plan { training: :expanding(9_995m), test: 10_000m, step: 10_000m, gap: 5m })
+  if splitter.fold_count() != 99 { panic("an expanding fold is missing") }
+  for number in 0..splitter.fold_count() {
+    if splitter.fold(number).training.size != (number + 1) * 10_000 - 14 {
+      panic("an expanding fold has the wrong items")
+    }
+  }
+}
