@@ -3,6 +3,8 @@
 
 pub module
 
+must not panic
+
 part schedule, timeline, purge, folds, promises
 
 // Why a plan or a list of items was refused.
