@@ -24,7 +24,11 @@ pub type Status =
 // How many more items each set would need. One of the two may be 0.
 pub data Shortage { training: Size, test: Size }
 
-pub fn Fold.is_complete(self) -> Bool { @status is :usable | :too_small(_) }
+pub fn Fold.is_complete(self) -> Bool {
+  claim result == (@status is not :test_period_open and @status is not :outcomes_pending)
+
+  @status is :usable | :too_small(_)
+}
 
 fn cut_fold(timeline: Timeline, schedule: Schedule, number: Int) -> Fold {
   proved require number >= 0 and has_begun(schedule.plan, schedule.start, schedule.as_of, number)

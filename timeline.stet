@@ -14,7 +14,7 @@ type Timeline { items: List<Item>, order: List<Size> }
   claim every position in 0..@items.size { @order.has(position) }
 
 fn Timeline.new(take items: List<Item>) -> Timeline fails Problem {
-  claim fails == (old items).any(item => item.is_known_before_it_began())
+  claim fails == any item in old items { item.known is some(known) and known < item.began }
   claim if succeeds { result.items == old items }
 
   // That's most likely two columns that were swapped, which would hide real leaks.
