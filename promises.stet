@@ -147,6 +147,7 @@ proof fn complete_fold_is_kept(
     complete_fold_is_fixed(fold, again, before, as_of, after, later, plan)
   }
 
+  // It can't be among the incomplete folds, since it would have the same status there.
   if second.incomplete.first_where(again => again.number == fold.number) is some(again) {
     complete_fold_is_fixed(fold, again, before, as_of, after, later, plan)
   }
@@ -186,11 +187,10 @@ proof fn complete_fold_is_fixed(
   require again.number == fold.number, is_fold_of(again, after, plan, later)
   claim again == fold
 
-  layout_is_kept(fold.number, before, as_of, after, later, plan)
-  prove again.window == fold.window
-  prove adds_only_later_data(before, after, fold.window.test.end)
+  // The window stays where it was, and all that's new comes after it.
+  prove again.window == fold.window and adds_only_later_data(before, after, fold.window.test.end)
+
   sets_are_fixed(fold, again, before, after)
-  prove has_all_outcomes(fold.window.test, after)
 }
 
 proof fn sets_are_fixed(fold: Fold, again: Fold, before: [Item], after: [Item]) {
@@ -205,7 +205,6 @@ proof fn sets_are_fixed(fold: Fold, again: Fold, before: [Item], after: [Item]) 
   one_order(fold.training, again.training, before, after)
   one_order(fold.test, again.test, before, after)
   one_order(positions_of(fold.purged), positions_of(again.purged), before, after)
-  prove every i in 0..fold.purged.size { again.purged[i] == fold.purged[i] }
 }
 
 // The same positions can be put in order in only one way.
@@ -215,6 +214,4 @@ proof fn one_order(first: [Size], second: [Size], before: [Item], after: [Item])
   require every position in first { second.has(position) }
   require every position in second { first.has(position) }
   claim first == second
-
-  same_members_sorted(first, second, (a, b) => comes_before(a, b, after))
 }
