@@ -14,3 +14,14 @@
 4. No item goes missing. Each one that began within a fold is trained on, tested on, or purged for a reason that's true, and appears once.
 5. No fold goes missing, and none is offered as usable if it's too small or incomplete.
 6. The folds have the lengths, the step and the gap that I asked for.
+
+## Other rules that a user would notice
+- An item that began before a fold's training period, or after its test period, isn't in that fold at all, and isn't listed as purged.
+- Items that began together may be divided between training and purged, since their outcomes can come at different times.
+- A step shorter than the test length tests an item in several folds. A longer one leaves some items untested.
+- A stretch of time with no items still has its folds, which are too small.
+- If the data doesn't reach the first test period, there are no folds, and that isn't a failure. An empty list has none either, unless both `start` and `as_of` are given.
+- A fold that's incomplete isn't judged for size.
+- A test item that never gets an outcome keeps its fold incomplete, until the caller removes it.
+- `as_of` decides which test periods have begun and ended. It hides no item or outcome that's later than it.
+- Lengths are fixed Durations, so periods don't follow calendar months or changes of the clocks.

@@ -1,3 +1,98 @@
 # walkforward
+Training windows without leaks, as a Stet package. To test a forecast honestly, you fit it on the past and score it on what came next, many times over. This package lays out those pairs of training and test sets, called folds, and purges the past items whose outcomes weren't known in time.
 
-Cuts timestamped items into rolling or expanding pairs of training and test sets, without leaks.
+    fold 0   [ training    )gap[ test )
+    fold 1           [ training    )gap[ test )     rolling
+    fold 1   [ training            )gap[ test )     expanding
+
+## Using it
+Add it to your project with `stet add PATH_TO_THIS_FOLDER forecast/walkforward`.
+
+```stet
+import forecast/walkforward { Item, Plan }
+
+const day = 24h
+
+fn on(n: Int) -> Moment { Moment.epoch() + day * n }
+
+fn main() {
+  // One item a day, whose outcome takes three days.
+  items = List.filled_by(12, n => Item { began: on(n), known: on(n + 3) })
+  plan = Plan { training: :rolling(5 * day), test: 2 * day, step: 2 * day, gap: day }
+  folds = walkforward.split(items, plan)
+
+  for fold in folds.usable {
+    Console.print("train on {fold.training}, test on {fold.test}")
+    for purged in fold.purged { Console.print("  purged {purged.position}: {purged.reason}") }
+  }
+
+  Console.print("{folds.too_small.size} too small, {folds.incomplete.size} incomplete")
+}
+```
+```text
+train on [0, 1, 2], test on [6, 7]
+  purged 3: known_in_gap
+  purged 4: unknown_at_test_start
+  purged 5: began_in_gap
+train on [2, 3, 4], test on [8, 9]
+  purged 5: known_in_gap
+  purged 6: unknown_at_test_start
+  purged 7: began_in_gap
+0 too small, 1 incomplete
+```
+A fold gives positions in your list, in the order that the items began. Your list needn't be sorted. demo/main.stet goes on to fit and score a forecast.
+
+**Include the items that have no outcome yet,** with `known: none`. If you only add an item once it has finished, it may land in a fold that looked complete.
+
+### The plan
+| Field | Meaning |
+|-|-|
+| `training` | `:rolling(length)` keeps its length. `:expanding(length)` starts at that length and grows. |
+| `test` | The length of each test period. |
+| `step` | How far each test period starts after the one before. |
+| `gap` | The safety gap between the training and test periods. It may be `0s`. |
+| `start` | When the first training period starts. By default, when the earliest item began. |
+| `min_training`, `min_test` | How many items a fold needs, after purging. Both are 1 by default. |
+
+An item belongs to the period in which it began. A period includes its start and not its end.
+
+### What comes back
+| List | A fold's `status` | Meaning |
+|-|-|-|
+| `usable` | `:usable` | It's complete and large enough. |
+| `too_small` | `:too_small(shortage)` | It's complete, and `shortage` says how many items each set lacks. |
+| `incomplete` | `:test_period_open` | The data doesn't reach the end of its test period. |
+| `incomplete` | `:outcomes_pending` | One of its test items has no outcome yet. |
+
+The data is taken to reach the time when the latest item began. If you know better, as with an export made at midnight, write `split(items, plan, as_of: midnight)`. That says that you've given every item that began before then.
+
+| Why an item was purged | Meaning |
+|-|-|
+| `:began_in_gap` | It began between the training and test periods. |
+| `:unknown_at_test_start` | Its outcome still wasn't known when the test period started. |
+| `:known_in_gap` | Its outcome became known less than the gap before the test period. |
+
+`split` fails with a `Problem` if a length or the step isn't positive, the gap is negative, an outcome is known before its item began, or a test period could end past the range of a Moment.
+
+### Many large folds
+`split` holds all the folds in memory. A `Splitter` takes the same arguments, and makes them one at a time. It sorts the items once, and then a fold takes time in proportion to its size.
+
+```stet
+splitter = walkforward.Splitter(items, plan)
+for number in 0..splitter.fold_count() {
+  fold = splitter.fold(number)
+  if fold.status is :usable { Console.print("train on {fold.training}, test on {fold.test}") }
+}
+```
+
+## What's proved
+These hold for all inputs, of both `split` and `Splitter`.
+- No training item's outcome becomes known later than the gap before its test period.
+- Every training item began before every test item of its fold, so items that began together are never split between the two.
+- Later data never changes a complete fold. Later data means items added at the end of the list, and missing outcomes filled in, none of them earlier than the time that the data had reached. The plan has to stay the same, and `as_of` mustn't move back.
+- There's one fold for each test period that has begun, with the plan's lengths, step and gap.
+- Each item that began within a fold is in just one of its three lists. It's purged only if it can't be trained on, and the reason given is true.
+- A fold's status is as the table says, and input is refused only for the reasons above.
+- Nothing panics, given enough memory and a fold number below `fold_count()`.
+
+Which `Problem` a refusal names is only tested, as is the demo. The tests also compare the package with a slow model, and split a million items. Speed and memory aren't proved.
