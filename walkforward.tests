@@ -202,12 +202,16 @@ test "with no gap, items that began at the boundary are all tested" {
   expect fold.training == [1] and fold.test == [0, 2, 3] and fold.purged.is_empty()
 }
 
-test "a refusal says what's wrong" {
-  problem = each(
-    (Problem.known_before_began(7), "the outcome of item 7 is known before it began"),
-    (Problem.gap_negative, "the safety gap can't be negative"),
-  )
-  expect "{problem.0}" == problem.1
+fn message(problem: Problem) -> Text { "{problem}" }
+
+test message {
+  :training_not_positive => "the training length has to be more than zero"
+  :test_not_positive     => "the test length has to be more than zero"
+  :step_not_positive     => "the step has to be more than zero"
+  :gap_negative          => "the safety gap can't be negative"
+  :past_end_of_time      => "a test period could end after the last time that a Moment can hold"
+  :known_before_began(0) => "the outcome of item 0 is known before it began"
+  :known_before_began(7) => "the outcome of item 7 is known before it began"
 }
 
 test "later data leaves a complete fold as it was" {
