@@ -72,7 +72,17 @@ The data is taken to reach the time when the latest item began. If you know bett
 | `:unknown_at_test_start` | Its outcome still wasn't known when the test period started. |
 | `:known_in_gap` | Its outcome became known less than the gap before the test period. |
 
-`split` fails with a `Problem` if a length or the step isn't positive, the gap is negative, an outcome is known before its item began, or a test period could end past the range of a Moment.
+### What's refused
+`split` fails with the first `Problem` that applies.
+
+| `Problem` | Meaning |
+|-|-|
+| `:training_not_positive` | The training length is zero or less. |
+| `:test_not_positive` | The test length is zero or less. |
+| `:step_not_positive` | The step is zero or less. |
+| `:gap_negative` | The gap is less than zero. |
+| `:known_before_began(position)` | That's the first item in your list whose outcome is known before it began. |
+| `:past_end_of_time` | A test period that started at the time that the data reaches would end past the range of a Moment. An empty list is only refused for this if both `start` and `as_of` are given. |
 
 ### Many large folds
 `split` holds all the folds in memory. A `Splitter` takes the same arguments, and makes them one at a time. It sorts the items once, and then a fold takes time in proportion to its size.
@@ -92,7 +102,8 @@ These hold for all inputs, of both `split` and `Splitter`.
 - Later data never changes a complete fold. Later data means items added at the end of the list, and missing outcomes filled in, none of them earlier than the time that the data had reached. The plan has to stay the same, and `as_of` mustn't move back.
 - There's one fold for each test period that has begun, with the plan's lengths, step and gap.
 - Each item that began within a fold is in just one of its three lists. It's purged only if it can't be trained on, and the reason given is true.
-- A fold's status is as the table says, and input is refused only for the reasons above.
+- A fold's status is as the table says.
+- Input is refused exactly when one of the Problems above applies. The refusal names the first that does, and for `:known_before_began`, the first such item.
 - Nothing panics, given enough memory and a fold number below `fold_count()`.
 
-Which `Problem` a refusal names is only tested, as is the demo. The tests also compare the package with a slow model, and split a million items. Speed and memory aren't proved.
+The wording of each refusal's message is only tested, as is the demo. The tests also compare the package with a slow model, and split a million items. Speed and memory aren't proved.

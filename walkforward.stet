@@ -5,29 +5,7 @@ pub module
 
 must not panic
 
-part schedule, timeline, purge, folds, promises
-
-// Why a plan or a list of items was refused.
-pub type Problem =
-  | training_not_positive
-  | test_not_positive
-  | step_not_positive
-  | gap_negative
-  | past_end_of_time
-  | known_before_began(Size)  // The item's position in the list.
-
-Problem is Shown {
-  fn text(self) -> Text {
-    match self {
-      :training_not_positive => "the training length has to be more than zero"
-      :test_not_positive => "the test length has to be more than zero"
-      :step_not_positive => "the step has to be more than zero"
-      :gap_negative => "the safety gap can't be negative"
-      :past_end_of_time => "a test period could end after the last time that a Moment can hold"
-      :known_before_began(position) => "the outcome of item {position} is known before it began"
-    }
-  }
-}
+part schedule, timeline, purge, folds, refusals, promises
 
 // Every fold is in one of these lists, and each list is in order of time.
 pub data Split {
@@ -41,6 +19,7 @@ pub data Split {
 // time. By default, it's when the latest item began.
 pub fn split(items: [Item], plan: Plan, as_of: Moment? = none) -> Split fails Problem {
   claim succeeds == is_acceptable(items, plan, as_of)
+  claim if fails problem { is_first_problem(problem, items, plan, as_of) }
   claim if succeeds { has_only_right_folds(result, items, plan, as_of) }
   claim if succeeds {
     every number: Int {
@@ -76,6 +55,7 @@ pub type Splitter {
 // Takes the same arguments as `split`.
 pub fn Splitter.new(items: [Item], plan: Plan, as_of: Moment? = none) -> Splitter fails Problem {
   claim succeeds == is_acceptable(items, plan, as_of)
+  claim if fails problem { is_first_problem(problem, items, plan, as_of) }
   claim if succeeds { result.is_for(items, plan, as_of) }
 
   plan.check()

@@ -202,6 +202,25 @@ test "with no gap, items that began at the boundary are all tested" {
   expect fold.training == [1] and fold.test == [0, 2, 3] and fold.purged.is_empty()
 }
 
+test "a refusal names the first thing that's wrong, until all of them are mended" {
+  var items = [item(1, 1), item(5, 4), open_item(0), item(3, 2)]
+  var plan = Plan { training: :rolling(0s), test: 0s, step: 0s, gap: -1us }
+  expect split(items, plan, last_moment) fails :training_not_positive
+  plan.training = :rolling(day)
+  expect split(items, plan, last_moment) fails :test_not_positive
+  plan.test = day
+  expect split(items, plan, last_moment) fails :step_not_positive
+  plan.step = day
+  expect split(items, plan, last_moment) fails :gap_negative
+  plan.gap = 0s
+  expect split(items, plan, last_moment) fails :known_before_began(1)
+  items[1].known = on(5)
+  expect split(items, plan, last_moment) fails :known_before_began(3)
+  items[3].known = none
+  expect split(items, plan, last_moment) fails :past_end_of_time
+  expect split(items, plan) succeeds
+}
+
 fn message(problem: Problem) -> Text { "{problem}" }
 
 test message {

@@ -1,0 +1,60 @@
+// Why a plan or a list of items is refused.
+
+part of walkforward
+
+// If several things are wrong, a refusal names the first of them: the plan's fields in this order,
+// then the items in the list's order, and then the end of time.
+pub type Problem =
+  | training_not_positive
+  | test_not_positive
+  | step_not_positive
+  | gap_negative
+  | past_end_of_time
+  | known_before_began(Size)  // The item's position in the list.
+
+Problem is Shown {
+  fn text(self) -> Text {
+    match self {
+      :training_not_positive => "the training length has to be more than zero"
+      :test_not_positive => "the test length has to be more than zero"
+      :step_not_positive => "the step has to be more than zero"
+      :gap_negative => "the safety gap can't be negative"
+      :past_end_of_time => "a test period could end after the last time that a Moment can hold"
+      :known_before_began(position) => "the outcome of item {position} is known before it began"
+    }
+  }
+}
+
+// The claims' terms.
+
+// What the Problem says is true of the input.
+spec fn has_problem(problem: Problem, items: [Item], plan: Plan, as_of: Moment?) -> Bool {
+  match problem {
+    :training_not_positive => first_training_micros(plan) <= 0
+    :test_not_positive => plan.test <= 0s
+    :step_not_positive => plan.step <= 0s
+    :gap_negative => plan.gap < 0s
+    :past_end_of_time => start_of(items, plan) is not none
+      and end_of(items, as_of) is some(end)
+      and not ends_in_time(plan, end)
+    :known_before_began(position) =>
+      items.get(position) is some(item) and item.known is some(known) and known < item.began
+  }
+}
+
+spec fn rank(problem: Problem, items: [Item]) -> Int {
+  match problem {
+    :training_not_positive => 0
+    :test_not_positive => 1
+    :step_not_positive => 2
+    :gap_negative => 3
+    :known_before_began(position) => 4 + position
+    :past_end_of_time => 4 + items.size
+  }
+}
+
+spec fn is_first_problem(problem: Problem, items: [Item], plan: Plan, as_of: Moment?) -> Bool {
+  has_problem(problem, items, plan, as_of) and every other: Problem {
+    not has_problem(other, items, plan, as_of) or rank(problem, items) <= rank(other, items)
+  }
+}
