@@ -104,6 +104,6 @@ These hold for all inputs, of both `split` and `Splitter`.
 - Each item that began within a fold is in just one of its three lists. It's purged only if it can't be trained on, and the reason given is true.
 - A fold's status is as the table says.
 - Input is refused exactly when one of the Problems above applies. The refusal names the first that does, and for `:known_before_began`, the first such item.
-- Nothing panics, given enough memory and a fold number below `fold_count()`.
+- Every call ends. Nothing panics, given enough memory and a fold number below `fold_count()`.
 
 The wording of each refusal's message is only tested, as is the demo. The tests also compare the package with a slow model, and split a million items. Speed and memory aren't proved.

@@ -25,6 +25,7 @@ pub type Status =
 pub data Shortage { training: Size, test: Size }
 
 pub fn Fold.is_complete(self) -> Bool {
+  claim terminates
   claim result == (@status is not :test_period_open and @status is not :outcomes_pending)
 
   @status is :usable | :too_small(_)

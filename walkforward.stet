@@ -18,6 +18,7 @@ pub data Split {
 // Makes all the folds at once. `as_of` says that `items` has everything that began before that
 // time. By default, it's when the latest item began.
 pub fn split(items: [Item], plan: Plan, as_of: Moment? = none) -> Split fails Problem {
+  claim terminates
   claim succeeds == is_acceptable(items, plan, as_of)
   claim if fails problem { is_first_problem(problem, items, plan, as_of) }
   claim if succeeds { has_only_right_folds(result, items, plan, as_of) }
@@ -54,6 +55,7 @@ pub type Splitter {
 
 // Takes the same arguments as `split`.
 pub fn Splitter.new(items: [Item], plan: Plan, as_of: Moment? = none) -> Splitter fails Problem {
+  claim terminates
   claim succeeds == is_acceptable(items, plan, as_of)
   claim if fails problem { is_first_problem(problem, items, plan, as_of) }
   claim if succeeds { result.is_for(items, plan, as_of) }
@@ -71,6 +73,7 @@ pub fn Splitter.new(items: [Item], plan: Plan, as_of: Moment? = none) -> Splitte
 
 // There's a fold for each test period that has begun, whether or not it can be used.
 pub fn Splitter.fold_count(self) -> Int {
+  claim terminates
   claim result >= 0
   claim every number: Int { (0 <= number < result) == @has_fold(number) }
 
@@ -80,6 +83,7 @@ pub fn Splitter.fold_count(self) -> Int {
 // Takes time in proportion to the size of the fold, after a binary search.
 pub fn Splitter.fold(self, number: Int) -> Fold {
   require 0 <= number < @fold_count()
+  claim terminates
   claim result.number == number and @is_own_fold(result)
 
   schedule = @schedule else never
