@@ -106,4 +106,6 @@ These hold for all inputs, of both `split` and `Splitter`.
 - Input is refused exactly when one of the Problems above applies. The refusal names the first that does, and for `:known_before_began`, the first such item.
 - Every call ends. Nothing panics, given enough memory and a fold number below `fold_count()`.
 
-The wording of each refusal's message is only tested, as is the demo. The tests also compare the package with a slow model, and split a million items. Speed and memory aren't proved.
+`splitter.fold(number)` also takes at most 2 steps for each item in that fold, plus 256, however long your list is. A step is roughly one pass through a loop, as Stet counts them.
+
+The wording of each refusal's message is only tested, as is the demo. The tests also compare the package with a slow model, and split a million items. No limit is proved on memory, or on the work that the sort and `split` do.
