@@ -108,4 +108,4 @@ These hold for all inputs, of both `split` and `Splitter`.
 
 `splitter.fold(number)` also takes at most 2 steps for each item in that fold, plus 256, however long your list is. A step is roughly one pass through a loop, as Stet counts them.
 
-The wording of each refusal's message is only tested, as is the demo. The tests also compare the package with a slow model, and split a million items. No limit is proved on memory, or on the work that the sort and `split` do.
+The wording of each refusal's message is only tested, as is the demo. The tests also compare the package with a slow model, and split a million items within a limit on CPU time. No limit is proved on memory, or on the work that the sort and `split` do.

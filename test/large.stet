@@ -2,11 +2,17 @@
 // number of folds times the number of items.
 
 import random
+import tasks
 import walkforward { Item, Plan, Splitter }
 
 const count = 1_000_000
 
 fn main() {
+  // It takes about a second. Looking at every item for every fold would take minutes.
+  tasks.isolated(limits: tasks.Limits { cpu: :total(30s) }, () => split_a_million())
+}
+
+fn split_a_million() {
   // One item a minute, whose outcome takes ten minutes.
   var items = List.filled_by(count, n => {
     began = Moment.epoch() + 1m * n
