@@ -101,8 +101,8 @@ These hold for all inputs, of both `split` and `Splitter`.
 - Every training item began before every test item of its fold, so items that began together are never split between the two.
 - Later data never changes a complete fold. Later data means items added at the end of the list, and missing outcomes filled in, none of them earlier than the time that the data had reached. The plan has to stay the same, and `as_of` mustn't move back.
 - There's one fold for each test period that has begun, with the plan's lengths, step and gap.
-- Each item that began within a fold is in just one of its three lists. It's purged only if it can't be trained on, and the reason given is true.
-- A fold's status is as the table says.
+- Each item that began within a fold appears just once across its three lists, and no other item does. It's purged only if it can't be trained on, and the reason given is true.
+- A fold's status is as the table says. A usable fold has enough items, and each of its training and test items has an outcome.
 - Input is refused exactly when one of the Problems above applies. The refusal names the first that does, and for `:known_before_began`, the first such item.
 - Every call ends. Nothing panics, given enough memory and a fold number below `fold_count()`.
 

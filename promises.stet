@@ -43,6 +43,73 @@ pub proof fn splitter_never_leaks(items: [Item], plan: Plan, as_of: Moment?, num
   }
 }
 
+// A caller can fit and score a forecast on it: it has enough items, and each of them has an
+// outcome.
+spec fn can_be_scored(fold: Fold, items: [Item], plan: Plan) -> Bool {
+  fold.training.size >= plan.min_training
+    and fold.test.size >= plan.min_test
+    and every position in fold.training + fold.test {
+      items.get(position) is some(item) and item.known is not none
+    }
+}
+
+pub proof fn split_offers_only_scorable_folds(items: [Item], plan: Plan, as_of: Moment?) {
+  claim if split(items, plan, as_of) returns folds {
+    every fold in folds.usable { can_be_scored(fold, items, plan) }
+  }
+}
+
+pub proof fn splitter_offers_only_scorable_folds(
+  items: [Item],
+  plan: Plan,
+  as_of: Moment?,
+  number: Int,
+) {
+  claim if Splitter(items, plan, as_of) returns splitter {
+    if 0 <= number < splitter.fold_count() and splitter.fold(number).status is :usable {
+      can_be_scored(splitter.fold(number), items, plan)
+    }
+  }
+}
+
+// An item that began within the fold is listed once, and no other item is listed at all.
+spec fn loses_no_item(fold: Fold, items: [Item]) -> Bool {
+  listed = fold.training + fold.purged.map(purged => purged.position) + fold.test
+  (every position, item in items {
+    listed.has(position) == (fold.window.training.start <= item.began < fold.window.test.end)
+  })
+    and every j in 0..listed.size {
+      every i in 0..j { listed[i] != listed[j] }
+    }
+}
+
+pub proof fn split_loses_no_item(items: [Item], plan: Plan, as_of: Moment?) {
+  claim if split(items, plan, as_of) returns folds {
+    every fold in folds.usable + folds.too_small + folds.incomplete { loses_no_item(fold, items) }
+  }
+
+  if split(items, plan, as_of) returns folds {
+    prove every fold in folds.usable + folds.too_small + folds.incomplete {
+      loses_no_item(fold, items)
+    } by {
+      right_sets_lose_no_item(fold, items)
+    }
+  }
+}
+
+pub proof fn splitter_loses_no_item(items: [Item], plan: Plan, as_of: Moment?, number: Int) {
+  claim if Splitter(items, plan, as_of) returns splitter {
+    if 0 <= number < splitter.fold_count() { loses_no_item(splitter.fold(number), items) }
+  }
+}
+
+proof fn right_sets_lose_no_item(fold: Fold, items: [Item]) {
+  require has_right_sets(fold, items)
+  require fold.window.training.start <= fold.window.training.end
+  require fold.window.training.end <= fold.window.test.start <= fold.window.test.end
+  claim loses_no_item(fold, items)
+}
+
 // `after` is `before` with more items at its end and some missing outcomes filled in, and none of
 // that is earlier than `time`.
 spec fn adds_only_later_data(before: [Item], after: [Item], time: Moment) -> Bool {
