@@ -2,6 +2,7 @@
 
 ## Open questions about the spec
 - **When is a fold "complete"?** The spec doesn't say. Here it's complete once the data reaches the end of its test period and every test item has an outcome. Other folds are returned apart, and never as usable.
+- **How far does the data reach?** Here it's to when the latest item began, unless the caller gives `as_of`. So without `as_of`, one item that's wrongly dated far ahead closes every test period before it, and a half-filled one can be offered as usable.
 - **What is "later data"?** Here it's items, added at the end of the list, that began no earlier than the time that the data had reached, and outcomes that became known no earlier than that time. A record of something earlier is a correction, and can change a complete fold.
 - **Is the gap part of the training length?** Here it isn't. It lies between a training period of the full length and the test period.
 - **May an outcome become known exactly one gap before the test period?** The spec forbids only "later than", so it may. With no gap, an outcome that arrives at the very start of the test period is trained on.
@@ -14,6 +15,7 @@
 4. No item goes missing. Each one that began within a fold is trained on, tested on, or purged for a reason that's true, and appears once.
 5. No fold goes missing, and none is offered as usable if it's too small or incomplete.
 6. The folds have the lengths, the step and the gap that I asked for.
+7. Good input is never refused, and a refusal tells me something that's really wrong with mine.
 
 ## Other rules that a user would notice
 - An item that began before a fold's training period, or after its test period, isn't in that fold at all, and isn't listed as purged.

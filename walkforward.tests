@@ -171,6 +171,13 @@ test "with no items there are no folds, unless both ends are given" {
   expect Splitter([], Plan { ..rolling, step: 0s }) fails :step_not_positive
 }
 
+test "one item dated far ahead closes every test period before it, unless as_of is given" {
+  items = daily(14) + [item(36_500, 36_500)]
+  fold = Splitter(items, rolling).fold(0)
+  expect fold.status == :usable and fold.test == [12, 13]
+  expect split(items, rolling, as_of: on(14)) == split(daily(14), rolling)
+}
+
 fn numbers(folds: [Fold]) -> List<Int> { folds.map(fold => fold.number) }
 
 test "split sorts the folds into usable, too small and incomplete" {

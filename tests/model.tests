@@ -133,6 +133,7 @@ test "replaying history never changes a complete fold" (rows: List<Row>, setting
     folds = walkforward.split(seen_before(items, hour), settings.plan(), as_of)
     latest = folds.usable + folds.too_small
     expect complete.all(fold => latest.has(fold))
+    expect (latest + folds.incomplete).filter(fold => fold.is_complete()) == latest
     complete = latest
   }
 }
