@@ -99,13 +99,20 @@ for number in 0..splitter.fold_count() {
 These hold for all inputs, of both `split` and `Splitter`.
 - No training item's outcome becomes known later than the gap before its test period.
 - Every training item began before every test item of its fold, so items that began together are never split between the two.
-- Later data never changes a complete fold. Later data means items added at the end of the list, and missing outcomes filled in, none of them earlier than the time that the data had reached. The plan has to stay the same, and `as_of` mustn't move back.
+- Later data never changes a complete fold. Later data means items added at the end of the list, and missing outcomes filled in, none of them earlier than the time that the data had reached. The plan has to stay the same, and the time that the data reaches mustn't move back. The later call can still be refused, if what's new has one of the Problems above.
 - There's one fold for each test period that has begun, with the plan's lengths, step and gap.
 - Each item that began within a fold appears just once across its three lists, and no other item does. It's purged only if it can't be trained on, and the reason given is true.
 - A fold's status is as the table says. A usable fold has enough items, and each of its training and test items has an outcome.
 - Input is refused exactly when one of the Problems above applies. The refusal names the first that does, and for `:known_before_began`, the first such item.
-- Every call ends. Nothing panics, given enough memory and a fold number below `fold_count()`.
+- Every call ends. Nothing panics, given enough memory and a fold number in `0..fold_count()`.
 
 `splitter.fold(number)` also takes at most 2 steps for each item in that fold, plus 256, however long your list is. A step is roughly one pass through a loop, as Stet counts them.
 
-The wording of each refusal's message is only tested, as is the demo. The tests also compare the package with a slow model, and split a million items within a limit on CPU time. No limit is proved on memory, or on the work that the sort and `split` do.
+The proofs take some of Stet's standard library on trust. No limit is proved on memory, or on the work that the sort and `split` do. Nothing can check that your times are true, or that you've given every item.
+
+These are only tested:
+- The wording of each refusal's message, and the default of 1 for `min_training` and `min_test`.
+- The demo, and both examples on this page, which test/readme.sh runs in a new project.
+- That a million items are split within 30 s of CPU time. It takes about one.
+
+The tests also compare the package with a slow model. That a fold number is in range is checked on every call of `fold`, which panics if it isn't.
