@@ -205,6 +205,7 @@ proof fn complete_fold_is_kept(
   require second.has_number(fold.number) == is_laid_out(fold.number, after, plan, later)
   claim if fold.status is :usable { second.usable.has(fold) } else { second.too_small.has(fold) }
 
+  // The second call has a fold with this number, in one of its three lists.
   layout_is_kept(fold.number, before, as_of, after, later, plan)
   if second.usable.first_where(again => again.number == fold.number) is some(again) {
     complete_fold_is_fixed(fold, again, before, as_of, after, later, plan)

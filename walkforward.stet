@@ -33,8 +33,10 @@ pub fn split(items: [Item], plan: Plan, as_of: Moment? = none) -> Split fails Pr
   splitter = Splitter(items, plan, as_of)
   var folds = Split { usable: [], too_small: [], incomplete: [] }
   for number in 0..splitter.fold_count() {
-    // The folds so far are right, and they're exactly those numbered below this one.
+    // The folds so far are right.
     invariant has_only_right_folds(folds, items, plan, as_of)
+
+    // They're exactly those numbered below this one.
     invariant every other: Int { folds.has_number(other) == (0 <= other < number) }
 
     fold = splitter.fold(number)
