@@ -106,9 +106,7 @@ These hold for all inputs, of both `split` and `Splitter`.
 - Input is refused exactly when one of the Problems above applies. The refusal names the first that does, and for `:known_before_began`, the first such item.
 - Every call ends. Nothing panics, given enough memory and a fold number in `0..fold_count()`.
 
-`splitter.fold(number)` also takes at most 2 steps for each item in that fold, plus 256, however long your list is. A step is roughly one pass through a loop, as Stet counts them.
-
-The proofs take some of Stet's standard library on trust. No limit is proved on memory, or on the work that the sort and `split` do. Nothing can check that your times are true, or that you've given every item.
+The proofs take some of Stet's standard library on trust. Speed and memory aren't proved. Nothing can check that your times are true, or that you've given every item.
 
 These are only tested:
 - The wording of each refusal's message, and the default of 1 for `min_training` and `min_test`.

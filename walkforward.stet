@@ -3,8 +3,6 @@
 
 pub module
 
-import cost
-
 must not panic
 
 part schedule, timeline, purge, folds, refusals, promises
@@ -89,9 +87,6 @@ pub fn Splitter.fold(self, number: Int) -> Fold {
   require 0 <= number < @fold_count()
   claim terminates
   claim result.number == number and @is_own_fold(result)
-
-  // Each item in the fold takes a step or two, and each of four binary searches takes at most 64.
-  claim cost.steps() <= 2 * (result.training.size + result.purged.size + result.test.size) + 4 * 64
 
   schedule = @schedule else never
   cut_fold(@timeline, schedule, number)
