@@ -3,7 +3,7 @@
 ## Open questions about the spec
 - **When is a fold "complete"?** The spec doesn't say. Here it's complete once the data reaches the end of its test period and every test item has an outcome. Other folds are returned apart, and never as usable.
 - **How far does the data reach?** Here it's to when the latest item began, unless the caller gives `as_of`. So without `as_of`, one item that's wrongly dated far ahead closes every test period before it, and a half-filled one can be offered as usable.
-- **What is "later data"?** Here it's items, added at the end of the list, that began no earlier than the time that the data had reached, and outcomes that became known no earlier than that time. A record of something earlier is a correction, and can change a complete fold.
+- **What is "later data"?** Here it's items, added at the end of the list, that began no earlier than the time that the data had reached, and outcomes that became known no earlier than that time. A record of something earlier is a correction, and can change a complete fold whose test period ends after it.
 - **Is the gap part of the training length?** Here it isn't. It lies between a training period of the full length and the test period.
 - **May an outcome become known exactly one gap before the test period?** The spec forbids only "later than", so it may. With no gap, an outcome that arrives at the very start of the test period is trained on.
 - **What is "too small"?** The caller says how many training and test items a fold needs. The default is one of each.

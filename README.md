@@ -100,6 +100,7 @@ These hold for all inputs, of both `split` and `Splitter`.
 - No training item's outcome becomes known later than the gap before its test period.
 - Every training item began before every test item of its fold, so items that began together are never split between the two.
 - Later data never changes a complete fold. Later data means items added at the end of the list, and missing outcomes filled in, none of them earlier than the time that the data had reached. The plan has to stay the same, and the time that the data reaches mustn't move back. The later call can still be refused, if what's new has one of the Problems above.
+- Nor does a record that arrives out of order, if it comes after that fold: for any one complete fold, it's enough that nothing new is earlier than the end of its test period, and that the data still reaches that far.
 - There's one fold for each test period that has begun, with the plan's lengths, step and gap.
 - Each item that began within a fold appears just once across its three lists, and no other item does. It's purged only if it can't be trained on, and the reason given is true.
 - A fold's status is as the table says. A usable fold has enough items, and each of its training and test items has an outcome.

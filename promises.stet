@@ -122,16 +122,21 @@ spec fn adds_only_later_data(before: [Item], after: [Item], time: Moment) -> Boo
     }
 }
 
-// A second call has only later data than the first, and doesn't move `as_of` back. Leaving `as_of`
-// out of both calls is always fine.
-spec fn is_later_call(before: [Item], as_of: Moment?, after: [Item], later: Moment?) -> Bool {
-  end_of(before, as_of) is some(reached)
-    and adds_only_later_data(before, after, reached)
-    and ((as_of is none and later is none)
-      or (end_of(after, later) is some(now) and now >= reached))
+// A second call adds nothing that's earlier than `time`, and doesn't move `as_of` back before it.
+// Leaving `as_of` out of both calls is always fine.
+spec fn is_later_call(
+  before: [Item],
+  as_of: Moment?,
+  after: [Item],
+  later: Moment?,
+  time: Moment,
+) -> Bool {
+  adds_only_later_data(before, after, time)
+    and ((as_of is none and later is none) or (end_of(after, later) is some(now) and now >= time))
 }
 
-// Adding later data never changes a fold that was already complete.
+// Adding later data never changes a fold that was already complete. This would be false if a fold
+// were called complete too soon.
 pub proof fn split_keeps_complete_folds(
   before: [Item],
   as_of: Moment?,
@@ -139,7 +144,8 @@ pub proof fn split_keeps_complete_folds(
   later: Moment?,
   plan: Plan,
 ) {
-  require is_later_call(before, as_of, after, later)
+  require end_of(before, as_of) is some(reached)
+    and is_later_call(before, as_of, after, later, reached)
   claim if split(before, plan, as_of) returns first and split(after, plan, later) returns second {
     (every fold in first.usable { second.usable.has(fold) })
       and every fold in first.too_small { second.too_small.has(fold) }
@@ -164,7 +170,8 @@ pub proof fn splitter_keeps_complete_folds(
   plan: Plan,
   number: Int,
 ) {
-  require is_later_call(before, as_of, after, later)
+  require end_of(before, as_of) is some(reached)
+    and is_later_call(before, as_of, after, later, reached)
   claim if Splitter(before, plan, as_of) returns first
       and Splitter(after, plan, later) returns second {
     if 0 <= number < first.fold_count() and first.fold(number).is_complete() {
@@ -172,18 +179,56 @@ pub proof fn splitter_keeps_complete_folds(
     }
   }
 
+  splitter_keeps_earlier_folds(before, as_of, after, later, plan, number)
+}
+
+// Records may arrive out of order. A complete fold is still kept if all that's new comes after its
+// own test period, however far the data had reached.
+pub proof fn split_keeps_earlier_folds(
+  before: [Item],
+  as_of: Moment?,
+  after: [Item],
+  later: Moment?,
+  plan: Plan,
+  fold: Fold,
+) {
+  require is_later_call(before, as_of, after, later, fold.window.test.end)
+  claim if split(before, plan, as_of) returns first and split(after, plan, later) returns second {
+    (if first.usable.has(fold) { second.usable.has(fold) })
+      and if first.too_small.has(fold) { second.too_small.has(fold) }
+  }
+
+  if split(before, plan, as_of) returns first and split(after, plan, later) returns second {
+    if first.usable.has(fold) or first.too_small.has(fold) {
+      complete_fold_is_kept(fold, second, before, as_of, after, later, plan)
+    }
+  }
+}
+
+pub proof fn splitter_keeps_earlier_folds(
+  before: [Item],
+  as_of: Moment?,
+  after: [Item],
+  later: Moment?,
+  plan: Plan,
+  number: Int,
+) {
+  claim if Splitter(before, plan, as_of) returns first
+      and Splitter(after, plan, later) returns second {
+    if 0 <= number < first.fold_count()
+        and first.fold(number).is_complete()
+        and is_later_call(before, as_of, after, later, first.fold(number).window.test.end) {
+      number < second.fold_count() and second.fold(number) == first.fold(number)
+    }
+  }
+
   if Splitter(before, plan, as_of) returns first and Splitter(after, plan, later) returns second {
-    if 0 <= number < first.fold_count() and first.fold(number).is_complete() {
-      layout_is_kept(number, before, as_of, after, later, plan)
-      complete_fold_is_fixed(
-        first.fold(number),
-        second.fold(number),
-        before,
-        as_of,
-        after,
-        later,
-        plan,
-      )
+    if 0 <= number < first.fold_count() {
+      fold = first.fold(number)
+      if fold.is_complete() and is_later_call(before, as_of, after, later, fold.window.test.end) {
+        layout_is_kept(fold, before, as_of, after, later, plan)
+        complete_fold_is_fixed(fold, second.fold(number), before, as_of, after, later, plan)
+      }
     }
   }
 }
@@ -197,7 +242,7 @@ proof fn complete_fold_is_kept(
   later: Moment?,
   plan: Plan,
 ) {
-  require plan.is_valid(), is_later_call(before, as_of, after, later)
+  require plan.is_valid(), is_later_call(before, as_of, after, later, fold.window.test.end)
   require is_laid_out(fold.number, before, plan, as_of),
     is_fold_of(fold, before, plan, as_of),
     fold.is_complete()
@@ -206,7 +251,7 @@ proof fn complete_fold_is_kept(
   claim if fold.status is :usable { second.usable.has(fold) } else { second.too_small.has(fold) }
 
   // The second call has a fold with this number, in one of its three lists.
-  layout_is_kept(fold.number, before, as_of, after, later, plan)
+  layout_is_kept(fold, before, as_of, after, later, plan)
   if second.usable.first_where(again => again.number == fold.number) is some(again) {
     complete_fold_is_fixed(fold, again, before, as_of, after, later, plan)
   }
@@ -223,20 +268,20 @@ proof fn complete_fold_is_kept(
 
 // Once there's a fold, later items come after the earliest one, so they can't move the windows.
 proof fn layout_is_kept(
-  number: Int,
+  fold: Fold,
   before: [Item],
   as_of: Moment?,
   after: [Item],
   later: Moment?,
   plan: Plan,
 ) {
-  require plan.is_valid(), is_later_call(before, as_of, after, later)
-  require is_laid_out(number, before, plan, as_of)
+  require plan.is_valid(), is_later_call(before, as_of, after, later, fold.window.test.end)
+  require is_laid_out(fold.number, before, plan, as_of),
+    is_fold_of(fold, before, plan, as_of),
+    fold.is_complete()
   claim start_of(after, plan) == start_of(before, plan)
-  claim end_of(before, as_of) is some(reached)
-    and end_of(after, later) is some(now)
-    and now >= reached
-  claim is_laid_out(number, after, plan, later)
+  claim end_of(after, later) is some(now) and now >= fold.window.test.end
+  claim is_laid_out(fold.number, after, plan, later)
 }
 
 proof fn complete_fold_is_fixed(
@@ -248,7 +293,7 @@ proof fn complete_fold_is_fixed(
   later: Moment?,
   plan: Plan,
 ) {
-  require plan.is_valid(), is_later_call(before, as_of, after, later)
+  require plan.is_valid(), is_later_call(before, as_of, after, later, fold.window.test.end)
   require is_laid_out(fold.number, before, plan, as_of),
     is_fold_of(fold, before, plan, as_of),
     fold.is_complete()

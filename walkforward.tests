@@ -253,6 +253,15 @@ test "later data leaves a complete fold as it was" {
   expect before.usable.size == 1 and after.usable[0] == before.usable[0]
 }
 
+test "a record that arrives late changes the fold it falls in, and not an earlier one" {
+  plan = each(rolling, expanding)
+  before = split(daily(23), plan)
+  after = split(daily(23) + [item(17, 18)], plan)
+  expect after.usable[0] == before.usable[0]
+  expect before.usable[1].test == [17, 18, 19, 20, 21]
+  expect after.usable[1].test == [17, 23, 18, 19, 20, 21]
+}
+
 test "a fold that was waiting for an outcome becomes usable" {
   var items = daily(18)
   items[16].known = none
