@@ -102,7 +102,8 @@ These hold for all inputs, of both `split` and `Splitter`.
 - Later data never changes a complete fold. Later data means items added at the end of the list, and missing outcomes filled in, none of them earlier than the time that the data had reached. The plan has to stay the same, and the time that the data reaches mustn't move back. The later call can still be refused, if what's new has one of the Problems above.
 - Nor does a record that arrives out of order, if it comes after that fold: for any one complete fold, it's enough that nothing new is earlier than the end of its test period, and that the data still reaches that far.
 - There's one fold for each test period that has begun, with the plan's lengths, step and gap.
-- Each item that began within a fold appears just once across its three lists, and no other item does. It's purged only if it can't be trained on, and the reason given is true.
+- Each item that began within a fold appears just once across its three lists, and no other item does.
+- An item is purged only if it began in the gap, or had no outcome by the time that the gap began. The reason given is true.
 - A fold's status is as the table says. A usable fold has enough items, and each of its training and test items has an outcome.
 - Input is refused exactly when one of the Problems above applies. The refusal names the first that does, and for `:known_before_began`, the first such item.
 - Every call ends. Nothing panics, given enough memory and a fold number in `0..fold_count()`.
