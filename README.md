@@ -111,7 +111,8 @@ These hold for all inputs, of both `split` and `Splitter`.
 The proofs take some of Stet's standard library on trust. Speed and memory aren't proved. Nothing can check that your times are true, or that you've given every item.
 
 These are only tested:
-- The wording of each refusal's message, and the default of 1 for `min_training` and `min_test`.
+- That a complete fold keeps the same items if later ones are added at the front of the list. Their positions move, of course.
+- The wording of each refusal's message, and the defaults of `start`, `as_of`, `min_training` and `min_test`.
 - The demo, and both examples on this page, which test/readme.sh runs in a new project.
 - That a million items are split within 30 s of CPU time. It takes about one.
 

@@ -138,6 +138,33 @@ test "replaying history never changes a complete fold" (rows: List<Row>, setting
   }
 }
 
+// The fold, with each position counted from the other end of a list of this size.
+fn counted_from_end(fold: Fold, size: Size) -> Fold {
+  Fold {
+    ..fold,
+    training: fold.training.map(position => Size(size - 1 - position)),
+    test: fold.test.map(position => Size(size - 1 - position)),
+    purged: fold.purged.map(purged => Purged { ..purged, position: size - 1 - purged.position }),
+  }
+}
+
+test "a complete fold keeps its items when the list has the newest first" (
+  rows: List<Row>,
+  settings: Settings,
+) {
+  items = rows.sorted_by(row => -row.began).map(row => row.item())
+  as_of_is_given = each(false, true)
+  var complete = List<Fold>()
+  for hour in -3..=21 {
+    as_of: Moment? = if as_of_is_given { at(hour) } else { none }
+    seen = seen_before(items, hour)
+    folds = walkforward.split(seen, settings.plan(), as_of)
+    latest = (folds.usable + folds.too_small).map(fold => counted_from_end(fold, seen.size))
+    expect complete.all(fold => latest.has(fold))
+    complete = latest
+  }
+}
+
 test "any times and lengths give exact folds or a refusal" (items: List<Item>, plan: Plan) {
   splitter = Splitter(items, plan) catch problem {
     expect match problem {
