@@ -17,6 +17,7 @@ test "the demo scores the usable weeks, and says why it skips the others" {
       purged 1: unknown_at_test_start
     Week of 2026-02-16: skipped, too_small(Shortage \{ training: 0, test: 1 })
     Week of 2026-03-02: skipped, outcomes_pending
-    Week of 2026-03-09: skipped, test_period_open
+    Week of 2026-03-09: skipped, outcomes_pending
+    Week of 2026-03-16: skipped, test_period_open
     """
 }
