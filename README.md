@@ -16,10 +16,14 @@ const day = 24h
 fn on(n: Int) -> Moment { Moment.epoch() + day * n }
 
 fn main() {
-  // One item a day, whose outcome takes three days.
-  items = List.filled_by(12, n => Item { began: on(n), known: on(n + 3) })
+  // One item a day until today. An outcome takes three days, so the last few have none yet.
+  today = on(14)
+  items = List.filled_by(14, n => {
+    Item { began: on(n), known: if on(n + 3) < today { on(n + 3) } else { none } }
+  })
+
   plan = Plan { training: :rolling(5 * day), test: 2 * day, step: 2 * day, gap: day }
-  folds = walkforward.split(items, plan)
+  folds = walkforward.split(items, plan, as_of: today)
 
   for fold in folds.usable {
     Console.print("train on {fold.training}, test on {fold.test}")
@@ -38,7 +42,7 @@ train on [2, 3, 4], test on [8, 9]
   purged 5: known_in_gap
   purged 6: unknown_at_test_start
   purged 7: began_in_gap
-0 too small, 1 incomplete
+0 too small, 3 incomplete
 ```
 A fold gives positions in your list, in the order that the items began. Your list needn't be sorted. demo/main.stet goes on to fit and score a forecast.
 
@@ -88,7 +92,7 @@ The data is taken to reach the time when the latest item began. If you know bett
 `split` holds all the folds in memory. A `Splitter` takes the same arguments, and makes them one at a time. It sorts the items once, and then a fold takes time in proportion to its size.
 
 ```stet
-splitter = walkforward.Splitter(items, plan)
+splitter = walkforward.Splitter(items, plan, as_of: today)
 for number in 0..splitter.fold_count() {
   fold = splitter.fold(number)
   if fold.status is :usable { Console.print("train on {fold.training}, test on {fold.test}") }

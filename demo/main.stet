@@ -5,13 +5,13 @@ import time
 import walkforward { Fold, Item, Plan, Reason }
 
 const day = 24h
+const first_day = time.Date { year: 2026, month: 1, day: 5 }.start_of_day()
+const today = first_day + 70 * day
 
 data Repair { opened: Moment, closed: Moment? }
 
 // Ten weeks of made-up repairs, two a day. The shop was shut in week 7, and the last few are open.
 fn repairs() -> List<Repair> {
-  first_day = time.Date { year: 2026, month: 1, day: 5 }.start_of_day()
-  today = first_day + 70 * day
   var rows = List<Repair>()
   for n in 0..140 {
     if n / 14 == 6 { continue }
@@ -46,7 +46,7 @@ fn main() {
     min_training: 20,
   }
 
-  folds = walkforward.split(items, plan)
+  folds = walkforward.split(items, plan, as_of: today)
 
   for fold in folds.usable {
     error = mean_error(fold, rows).to_fixed(2)
