@@ -2,7 +2,9 @@
 
 ## Open questions about the spec
 - **When is a fold "complete"?** The spec doesn't say. Here it's complete once the data reaches the end of its test period and every test item has an outcome. Other folds are returned apart, and never as usable.
-- **How far does the data reach?** Here it's to when the latest item began, unless the caller gives `as_of`. So without `as_of`, one item that's wrongly dated far ahead closes every test period before it, and a half-filled one can be offered as usable.
+- **How far does the data reach?** Here it's to when the latest item began, unless the caller gives `as_of`. So without `as_of`, one item that's wrongly dated far ahead closes every test period before it, and a half-filled one can be offered as usable, and then change. Should `as_of` be required?
+- **Does an outcome dated after `as_of` count?** Here it does: a test item with one doesn't keep its fold incomplete. Someone who sets `as_of` back to replay history may expect `:outcomes_pending`.
+- **Should the number of folds have a limit?** Here it has none, since the spec asks for every fold that's too small. So one stray date can make `split` run out of memory. A limit in the plan would turn that into a refusal, but could refuse good input too.
 - **What is "later data"?** Here it's items, added at the end of the list, that began no earlier than the time that the data had reached, and outcomes that became known no earlier than that time. A record of something earlier is a correction, and can change a complete fold whose test period ends after it.
 - **Is the gap part of the training length?** Here it isn't. It lies between a training period of the full length and the test period.
 - **May an outcome become known exactly one gap before the test period?** The spec forbids only "later than", so it may. With no gap, an outcome that arrives at the very start of the test period is trained on.

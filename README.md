@@ -68,13 +68,18 @@ An item belongs to the period in which it began. A period includes its start and
 | `incomplete` | `:test_period_open` | The data doesn't reach the end of its test period. |
 | `incomplete` | `:outcomes_pending` | One of its test items has no outcome yet. |
 
-The data is taken to reach the time when the latest item began. If you know better, as with an export made at midnight, write `split(items, plan, as_of: midnight)`. That says that you've given every item that began before then.
-
 | Why an item was purged | Meaning |
 |-|-|
 | `:began_in_gap` | It began between the training and test periods. |
 | `:unknown_at_test_start` | Its outcome still wasn't known when the test period started. |
 | `:known_in_gap` | Its outcome became known less than the gap before the test period. |
+
+### How far the data reaches
+`as_of` says that you've given every item that began before that time, and every outcome that was known before it. If your outcomes are recorded late, pass the time up to which they're all in. It hides nothing, so an outcome that's dated after it still lets a fold be usable. Write `none`, and not a future date, for one that you don't have.
+
+**Pass `as_of` and the plan's `start` if a date could be wrong.** Without them, the data is taken to run from when the earliest item began to when the latest did.
+- One item dated far ahead closes every test period before it, so a half-filled fold can be offered as usable, and then change.
+- One dated far ahead or far back makes an empty fold for every step in between. With a step of a minute, a stray date in 1970 costs `split` about 4 GB. A Splitter's `fold_count()` counts the folds without making them.
 
 ### What's refused
 `split` fails with the first `Problem` that applies.
@@ -112,7 +117,7 @@ These hold for all inputs, of both `split` and `Splitter`.
 - Input is refused exactly when one of the Problems above applies. The refusal names the first that does, and for `:known_before_began`, the first such item.
 - Every call ends. Nothing panics, given enough memory and a fold number in `0..fold_count()`.
 
-The proofs take some of Stet's standard library on trust. Speed and memory aren't proved. Nothing can check that your times are true, or that you've given every item.
+The proofs take some of Stet's standard library on trust. Speed and memory aren't proved. Nothing can check that your times are true, or that you've given every item and outcome.
 
 These are only tested:
 - That a complete fold keeps the same items if later ones are added at the front of the list. Their positions move, of course.

@@ -178,6 +178,19 @@ test "one item dated far ahead closes every test period before it, unless as_of 
   expect split(items, rolling, as_of: on(14)) == split(daily(14), rolling)
 }
 
+test "one item dated far back makes a fold for every step since, unless start is given" {
+  items = [item(20_800, 20_800), item(20_801, 20_801), item(0, 0)]
+  plan = Plan { training: :rolling(1h), test: 1m, step: 1m, gap: 0s }
+  expect Splitter(items, plan).fold_count() == 29_953_381
+  expect Splitter(items, Plan { ..plan, start: on(20_800) }).fold_count() == 1_381
+}
+
+test "an outcome dated after as_of still counts" {
+  var items = daily(17)
+  items[16].known = on(40)
+  expect Splitter(items, rolling, as_of: on(17)).fold(0).status == :usable
+}
+
 fn numbers(folds: [Fold]) -> List<Int> { folds.map(fold => fold.number) }
 
 test "split sorts the folds into usable, too small and incomplete" {
