@@ -27,5 +27,4 @@
 - If the data doesn't reach the first test period, there are no folds, and that isn't a failure. An empty list has none either, unless both `start` and `as_of` are given.
 - A fold that's incomplete isn't judged for size.
 - A test item that never gets an outcome keeps its fold incomplete, until the caller removes it.
-- `as_of` decides which test periods have begun and ended. It hides no item or outcome that's later than it.
 - Lengths are fixed Durations, so periods don't follow calendar months or changes of the clocks.

@@ -75,7 +75,7 @@ An item belongs to the period in which it began. A period includes its start and
 | `:known_in_gap` | Its outcome became known less than the gap before the test period. |
 
 ### How far the data reaches
-`as_of` says that you've given every item that began before that time, and every outcome that was known before it. If your outcomes are recorded late, pass the time up to which they're all in. It hides nothing, so an outcome that's dated after it still lets a fold be usable. Write `none`, and not a future date, for one that you don't have.
+`as_of` says that you've given every item that began before that time, and every outcome that was known before it. If your outcomes are recorded late, pass the time up to which they're all in. It decides which test periods have begun and ended, and hides nothing, so an outcome that's dated after it still lets a fold be usable. Write `none`, and not a future date, for one that you don't have.
 
 **Pass `as_of` and the plan's `start` if a date could be wrong.** Without them, the data is taken to run from when the earliest item began to when the latest did.
 - One item dated far ahead closes every test period before it, so a half-filled fold can be offered as usable, and then change.
