@@ -185,10 +185,10 @@ test "one item dated far back makes a fold for every step since, unless start is
   expect Splitter(items, Plan { ..plan, start: on(20_800) }).fold_count() == 1_381
 }
 
-test "an outcome dated after as_of still counts" {
+test "an outcome dated after as_of isn't known yet" {
   var items = daily(17)
   items[16].known = on(40)
-  expect Splitter(items, rolling, as_of: on(17)).fold(0).status == :usable
+  expect Splitter(items, rolling, as_of: on(17)).fold(0).status == :outcomes_pending
 }
 
 fn numbers(folds: [Fold]) -> List<Int> { folds.map(fold => fold.number) }
