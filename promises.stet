@@ -71,18 +71,20 @@ pub proof fn splitter_wastes_no_item(items: [Item], plan: Plan, as_of: Moment?, 
 }
 
 // A caller can fit and score a forecast on it: it has enough items, and each of them has an
-// outcome.
-spec fn can_be_scored(fold: Fold, items: [Item], plan: Plan) -> Bool {
+// outcome, which had come by `as_of` if that's given.
+spec fn can_be_scored(fold: Fold, items: [Item], plan: Plan, as_of: Moment?) -> Bool {
   fold.training.size >= plan.min_training
     and fold.test.size >= plan.min_test
     and every position in fold.training + fold.test {
-      items.get(position) is some(item) and item.known is not none
+      items.get(position) is some(item)
+        and item.known is some(known)
+        and (as_of is not some(now) or known <= now)
     }
 }
 
 pub proof fn split_offers_only_scorable_folds(items: [Item], plan: Plan, as_of: Moment?) {
   claim if split(items, plan, as_of) returns folds {
-    every fold in folds.usable { can_be_scored(fold, items, plan) }
+    every fold in folds.usable { can_be_scored(fold, items, plan, as_of) }
   }
 }
 
@@ -94,7 +96,7 @@ pub proof fn splitter_offers_only_scorable_folds(
 ) {
   claim if Splitter(items, plan, as_of) returns splitter {
     if 0 <= number < splitter.fold_count() and splitter.fold(number).status is :usable {
-      can_be_scored(splitter.fold(number), items, plan)
+      can_be_scored(splitter.fold(number), items, plan, as_of)
     }
   }
 }

@@ -48,7 +48,7 @@ fn model(rows: [Row], settings: Settings, as_of: Hour?) -> List<Fold> {
 
   var from: Int = start, until: Int = start + settings.training
   while until + settings.gap <= now {
-    folds.push(model_fold(rows, settings, folds.size, from, until, now))
+    folds.push(model_fold(rows, settings, folds.size, from, until, now, as_of))
     until += settings.step
     if settings.is_rolling { from += settings.step }
   }
@@ -63,6 +63,7 @@ fn model_fold(
   from: Int,
   until: Int,
   now: Int,
+  as_of: Hour?,
 ) -> Fold {
   test_start = until + settings.gap
   test_end = test_start + settings.test
@@ -73,6 +74,9 @@ fn model_fold(
       if hour >= test_start {
         test.push(position)
         if row.wait is none { is_waiting = true }
+        if row.wait is some(wait) and as_of is some(asked) and hour + wait > asked {
+          is_waiting = true
+        }
       } else if hour >= until {
         purged.push(Purged { position, reason: :began_in_gap })
       } else if row.wait is some(wait) and hour + wait + settings.gap <= test_start {
@@ -138,13 +142,29 @@ test "replaying history never changes a complete fold" (rows: List<Row>, setting
   }
 }
 
-// The fold, with each position counted from the other end of a list of this size.
-fn counted_from_end(fold: Fold, size: Size) -> Fold {
+// The fold, with each position changed to the one that `places` has for it.
+fn renumbered(fold: Fold, places: [Size]) -> Fold {
   Fold {
     ..fold,
-    training: fold.training.map(position => Size(size - 1 - position)),
-    test: fold.test.map(position => Size(size - 1 - position)),
-    purged: fold.purged.map(purged => Purged { ..purged, position: size - 1 - purged.position }),
+    training: fold.training.map(position => places[position]),
+    test: fold.test.map(position => places[position]),
+    purged: fold.purged.map(purged => Purged { ..purged, position: places[purged.position] }),
+  }
+}
+
+test "setting as_of back gives the complete folds of that date" (
+  rows: List<Row>,
+  settings: Settings,
+) {
+  items = rows.map(row => row.item())
+  positions = List<Size>.filled_by(items.size, position => position)
+  for hour in -3..=21 {
+    // The records of that date have what happened at the hour itself.
+    then = walkforward.split(seen_before(items, hour + 1), settings.plan(), at(hour))
+    places = positions.filter(position => rows[position].began <= hour)
+    replayed = walkforward.split(items, settings.plan(), at(hour))
+    expect replayed.usable == then.usable.map(fold => renumbered(fold, places))
+    expect replayed.too_small == then.too_small.map(fold => renumbered(fold, places))
   }
 }
 
@@ -159,7 +179,8 @@ test "a complete fold keeps its items when the list has the newest first" (
     as_of: Moment? = if as_of_is_given { at(hour) } else { none }
     seen = seen_before(items, hour)
     folds = walkforward.split(seen, settings.plan(), as_of)
-    latest = (folds.usable + folds.too_small).map(fold => counted_from_end(fold, seen.size))
+    from_end = List<Size>.filled_by(seen.size, position => seen.size - 1 - position)
+    latest = (folds.usable + folds.too_small).map(fold => renumbered(fold, from_end))
     expect complete.all(fold => latest.has(fold))
     complete = latest
   }
