@@ -1,11 +1,10 @@
 # Notes
 
 ## Open questions about the spec
-- **When is a fold "complete"?** The spec doesn't say. Here it's complete once the data reaches the end of its test period and every test item has an outcome. Other folds are returned apart, and never as usable.
+- **When is a fold "complete"?** The spec doesn't say. Here it's complete once the data reaches the end of its test period and every test item has an outcome, dated no later than `as_of` if that's given. Other folds are returned apart, and never as usable.
 - **How far does the data reach?** Here it's to when the latest item began, unless the caller gives `as_of`. So without `as_of`, one item that's wrongly dated far ahead closes every test period before it, and a half-filled one can be offered as usable, and then change. Should `as_of` be required?
-- **Does an outcome dated after `as_of` count?** Here it does: a test item with one doesn't keep its fold incomplete. Someone who sets `as_of` back to replay history may expect `:outcomes_pending`.
 - **Should the number of folds have a limit?** Here it has none, since the spec asks for every fold that's too small. So one stray date can make `split` run out of memory. A limit in the plan would turn that into a refusal, but could refuse good input too.
-- **What is "later data"?** Here it's items, added at the end of the list, that began no earlier than the time that the data had reached, and outcomes that became known no earlier than that time. A record of something earlier is a correction, and can change a complete fold whose test period ends after it.
+- **What is "later data"?** Here it's items, added at the end of the list, that began no earlier than the time that the data had reached, and outcomes that became known no earlier than that time. A record of something earlier is a correction, and can change a complete fold whose test period ends after it. A call whose `as_of` is before one of a fold's test outcomes is a replay, and not later data for that fold.
 - **Is the gap part of the training length?** Here it isn't. It lies between a training period of the full length and the test period.
 - **May an outcome become known exactly one gap before the test period?** The spec forbids only "later than", so it may. With no gap, an outcome that arrives at the very start of the test period is trained on.
 - **What is "too small"?** The caller says how many training and test items a fold needs. The default is one of each.
@@ -18,6 +17,8 @@
 5. No fold goes missing, and none is offered as usable if it's too small or incomplete.
 6. The folds have the lengths, the step and the gap that I asked for.
 7. Good input is never refused, and a refusal tells me something that's really wrong with mine.
+8. If I give `as_of`, every training and test item of a usable fold had its outcome by then.
+9. If I set `as_of` back, I get the complete folds that I'd have got on that date, when the later items and outcomes weren't there. Only the items' positions may differ.
 
 ## Other rules that a user would notice
 - An item that began before a fold's training period, or after its test period, isn't in that fold at all, and isn't listed as purged.

@@ -66,7 +66,7 @@ An item belongs to the period in which it began. A period includes its start and
 | `usable` | `:usable` | It's complete and large enough. |
 | `too_small` | `:too_small(shortage)` | It's complete, and `shortage` says how many items each set lacks. |
 | `incomplete` | `:test_period_open` | The data doesn't reach the end of its test period. |
-| `incomplete` | `:outcomes_pending` | One of its test items has no outcome yet. |
+| `incomplete` | `:outcomes_pending` | Its test period is over, but one of its test items has no outcome, or has one dated after `as_of`. |
 
 | Why an item was purged | Meaning |
 |-|-|
@@ -75,7 +75,11 @@ An item belongs to the period in which it began. A period includes its start and
 | `:known_in_gap` | Its outcome became known less than the gap before the test period. |
 
 ### How far the data reaches
-`as_of` says that you've given every item that began before that time, and every outcome that was known before it. If your outcomes are recorded late, pass the time up to which they're all in. It decides which test periods have begun and ended, and hides nothing, so an outcome that's dated after it still lets a fold be usable. Write `none`, and not a future date, for one that you don't have.
+`as_of` says that you've given every item that began before that time, and every outcome that was known before it. If your outcomes are recorded late, pass the time up to which they're all in. It decides which test periods have begun and ended, and which outcomes are known.
+- An outcome dated after `as_of` isn't known yet, so a fold that tests its item waits, as it would for `none`. One dated exactly at `as_of` is known.
+- Without `as_of`, every outcome that you give counts, even one after the latest item began. So pass it if you work dates out from a forecast's horizon, or write a date such as 31 December 9999 for "still open".
+- It hides no items. An open test period lists those that began after `as_of` too.
+- A call whose `as_of` is before one of a fold's test outcomes is a replay of an earlier time, and not later data for that fold, even if the call before it gave no `as_of`. So a fold that was complete can be waiting for outcomes again.
 
 **Pass `as_of` and the plan's `start` if a date could be wrong.** Without them, the data is taken to run from when the earliest item began to when the latest did.
 - One item dated far ahead closes every test period before it, so a half-filled fold can be offered as usable, and then change.
@@ -108,12 +112,12 @@ for number in 0..splitter.fold_count() {
 These hold for all inputs, of both `split` and `Splitter`.
 - No training item's outcome becomes known later than the gap before its test period.
 - Every training item began before every test item of its fold, so items that began together are never split between the two.
-- Later data never changes a complete fold. Later data means items added at the end of the list, and missing outcomes filled in, none of them earlier than the time that the data had reached. The plan has to stay the same, and the time that the data reaches mustn't move back. The later call can still be refused, if what's new has one of the Problems above.
-- Nor does a record that arrives out of order, if it comes after that fold: for any one complete fold, it's enough that nothing new is earlier than the end of its test period, and that the data still reaches that far.
+- Later data never changes a complete fold. Later data means items added at the end of the list, and missing outcomes filled in, none of them earlier than the time that the data had reached. The plan has to stay the same, and the time that the data reaches mustn't move back. If the first call gave no `as_of` and the second does, this leaves out any fold for which the second is a replay. The later call can still be refused, if what's new has one of the Problems above.
+- Nor does a record that arrives out of order, if it comes after that fold: for any one complete fold, it's enough that nothing new is earlier than the end of its test period, that the data still reaches that far, and that the call isn't a replay for it.
 - There's one fold for each test period that has begun, with the plan's lengths, step and gap.
 - Each item that began within a fold appears just once across its three lists, and no other item does.
 - An item is purged only if it began in the gap, or had no outcome by the time that the gap began. The reason given is true.
-- A fold's status is as the table says. A usable fold has enough items, and each of its training and test items has an outcome.
+- A fold's status is as the table says. A usable fold has enough items, and each of its training and test items has an outcome. If you give `as_of`, each had it by then.
 - Input is refused exactly when one of the Problems above applies. The refusal names the first that does, and for `:known_before_began`, the first such item.
 - Every call ends. Nothing panics, given enough memory and a fold number in `0..fold_count()`.
 

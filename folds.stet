@@ -19,7 +19,7 @@ pub type Status =
   | usable
   | too_small(Shortage)
   | test_period_open  // The data doesn't reach the end of the test period yet.
-  | outcomes_pending  // The test period is over, but one of its items has no outcome yet.
+  | outcomes_pending  // The test period is over, but one of its outcomes isn't known yet.
 
 // How many more items each set would need. One of the two may be 0.
 pub data Shortage { training: Size, test: Size }
@@ -31,18 +31,18 @@ pub fn Fold.is_complete(self) -> Bool {
   @status is :usable | :too_small(_)
 }
 
-fn cut_fold(timeline: Timeline, schedule: Schedule, number: Int) -> Fold {
-  proved require number >= 0 and has_begun(schedule.plan, schedule.start, schedule.as_of, number)
+fn cut_fold(timeline: Timeline, schedule: Schedule, number: Int, as_of: Moment?) -> Fold {
+  proved require number >= 0 and has_begun(schedule.plan, schedule.start, schedule.end, number)
   claim result.number == number and is_window(result.window, schedule.plan, schedule.start, number)
   claim has_right_sets(result, timeline.items)
-  claim has_right_status(result, timeline.items, schedule.plan, schedule.as_of)
+  claim has_right_status(result, timeline.items, schedule.plan, schedule.end, as_of)
 
   window = schedule.window(number)
   (training, purged) = timeline.divide_past(window)
   test = timeline.within(window.test)
-  status: Status = if schedule.as_of < window.test.end {
+  status: Status = if schedule.end < window.test.end {
     :test_period_open
-  } else if test.any(position => timeline.items[position].known is none) {
+  } else if test.any(position => timeline.items[position].is_pending(as_of)) {
     // Scoring only the items that have finished would favor those that finish quickly.
     :outcomes_pending
   } else {
@@ -73,13 +73,24 @@ spec fn has_right_sets(fold: Fold, items: [Item]) -> Bool {
     and is_purged_set(fold.purged, fold.window, items)
 }
 
-spec fn has_all_outcomes(period: Period, items: [Item]) -> Bool {
-  every item in items { not period.has(item.began) or item.known is not none }
+spec fn has_all_outcomes(period: Period, items: [Item], as_of: Moment?) -> Bool {
+  every item in items {
+    not period.has(item.began) or match as_of {
+      some(now) => is_known_by(item, now)
+      none => item.known is not none
+    }
+  }
 }
 
-spec fn has_right_status(fold: Fold, items: [Item], plan: Plan, as_of: Moment) -> Bool {
-  is_over = fold.window.test.end <= as_of
-  has_outcomes = has_all_outcomes(fold.window.test, items)
+spec fn has_right_status(
+  fold: Fold,
+  items: [Item],
+  plan: Plan,
+  end: Moment,
+  as_of: Moment?,
+) -> Bool {
+  is_over = fold.window.test.end <= end
+  has_outcomes = has_all_outcomes(fold.window.test, items, as_of)
   is_enough = fold.training.size >= plan.min_training and fold.test.size >= plan.min_test
   match fold.status {
     :test_period_open => not is_over

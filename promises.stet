@@ -164,8 +164,16 @@ spec fn is_later_call(
     and ((as_of is none and later is none) or (end_of(after, later) is some(now) and now >= time))
 }
 
+// A call whose `as_of` is before one of the fold's test outcomes is a replay of an earlier time,
+// and isn't later data for that fold.
+spec fn is_replay(fold: Fold, items: [Item], as_of: Moment?) -> Bool {
+  as_of is some(now) and any position in fold.test {
+    items.get(position) is some(item) and item.known is some(known) and now < known
+  }
+}
+
 // Adding later data never changes a fold that was already complete. This would be false if a fold
-// were called complete too soon.
+// were called complete too soon. The second call can only be a replay if the first gave no `as_of`.
 pub proof fn split_keeps_complete_folds(
   before: [Item],
   as_of: Moment?,
@@ -176,16 +184,24 @@ pub proof fn split_keeps_complete_folds(
   require end_of(before, as_of) is some(reached)
     and is_later_call(before, as_of, after, later, reached)
   claim if split(before, plan, as_of) returns first and split(after, plan, later) returns second {
-    (every fold in first.usable { second.usable.has(fold) })
-      and every fold in first.too_small { second.too_small.has(fold) }
+    (every fold in first.usable {
+      second.usable.has(fold) or (as_of is none and is_replay(fold, before, later))
+    })
+      and every fold in first.too_small {
+        second.too_small.has(fold) or (as_of is none and is_replay(fold, before, later))
+      }
   }
 
   if split(before, plan, as_of) returns first and split(after, plan, later) returns second {
-    prove every fold in first.usable { second.usable.has(fold) } by {
+    prove every fold in first.usable {
+      second.usable.has(fold) or is_replay(fold, before, later)
+    } by {
       complete_fold_is_kept(fold, second, before, as_of, after, later, plan)
     }
 
-    prove every fold in first.too_small { second.too_small.has(fold) } by {
+    prove every fold in first.too_small {
+      second.too_small.has(fold) or is_replay(fold, before, later)
+    } by {
       complete_fold_is_kept(fold, second, before, as_of, after, later, plan)
     }
   }
@@ -204,7 +220,9 @@ pub proof fn splitter_keeps_complete_folds(
   claim if Splitter(before, plan, as_of) returns first
       and Splitter(after, plan, later) returns second {
     if 0 <= number < first.fold_count() and first.fold(number).is_complete() {
-      number < second.fold_count() and second.fold(number) == first.fold(number)
+      number < second.fold_count()
+        and (second.fold(number) == first.fold(number)
+          or (as_of is none and is_replay(first.fold(number), before, later)))
     }
   }
 
@@ -222,6 +240,7 @@ pub proof fn split_keeps_earlier_folds(
   fold: Fold,
 ) {
   require is_later_call(before, as_of, after, later, fold.window.test.end)
+  require not is_replay(fold, before, later)
   claim if split(before, plan, as_of) returns first and split(after, plan, later) returns second {
     (if first.usable.has(fold) { second.usable.has(fold) })
       and if first.too_small.has(fold) { second.too_small.has(fold) }
@@ -247,7 +266,9 @@ pub proof fn splitter_keeps_earlier_folds(
     if 0 <= number < first.fold_count()
         and first.fold(number).is_complete()
         and is_later_call(before, as_of, after, later, first.fold(number).window.test.end) {
-      number < second.fold_count() and second.fold(number) == first.fold(number)
+      number < second.fold_count()
+        and (second.fold(number) == first.fold(number)
+          or is_replay(first.fold(number), before, later))
     }
   }
 
@@ -277,7 +298,8 @@ proof fn complete_fold_is_kept(
     fold.is_complete()
   require has_only_right_folds(second, after, plan, later)
   require second.has_number(fold.number) == is_laid_out(fold.number, after, plan, later)
-  claim if fold.status is :usable { second.usable.has(fold) } else { second.too_small.has(fold) }
+  claim is_replay(fold, before, later)
+    or if fold.status is :usable { second.usable.has(fold) } else { second.too_small.has(fold) }
 
   // The second call has a fold with this number, in one of its three lists.
   layout_is_kept(fold, before, as_of, after, later, plan)
@@ -327,7 +349,7 @@ proof fn complete_fold_is_fixed(
     is_fold_of(fold, before, plan, as_of),
     fold.is_complete()
   require again.number == fold.number, is_fold_of(again, after, plan, later)
-  claim again == fold
+  claim again == fold or is_replay(fold, before, later)
 
   // The window stays where it was, and all that's new comes after it.
   prove again.window == fold.window and adds_only_later_data(before, after, fold.window.test.end)

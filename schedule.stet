@@ -44,38 +44,36 @@ fn Plan.check(self) fails Problem {
 }
 
 // The windows of a plan whose first training period begins at `start`. There's one for each test
-// period that has begun by `as_of`.
-type Schedule { plan: Plan, start: Moment, as_of: Moment }
-  claim @plan.is_valid() and ends_in_time(@plan, @as_of)
+// period that has begun by `end`, which is the time that the data reaches.
+type Schedule { plan: Plan, start: Moment, end: Moment }
+  claim @plan.is_valid() and ends_in_time(@plan, @end)
 
-fn Schedule.new(plan: Plan, start: Moment, as_of: Moment) -> Schedule fails Problem {
-  claim succeeds == (plan.is_valid() and ends_in_time(plan, as_of))
+fn Schedule.new(plan: Plan, start: Moment, end: Moment) -> Schedule fails Problem {
+  claim succeeds == (plan.is_valid() and ends_in_time(plan, end))
   claim if succeeds {
-    result.plan == plan and result.start == start and result.as_of == as_of
+    result.plan == plan and result.start == start and result.end == end
   }
 
   plan.check()
 
   // A Moment's arithmetic clamps, which would silently shorten a test period.
-  if (as_of + plan.test) - as_of != plan.test { fail :past_end_of_time }
-  Schedule { plan, start, as_of }
+  if (end + plan.test) - end != plan.test { fail :past_end_of_time }
+  Schedule { plan, start, end }
 }
 
 fn Schedule.count(self) -> Int {
   claim result >= 0
   claim every number: Int {
-    if number >= 0 {
-      (number < result) == has_begun(@plan, @start, @as_of, number)
-    }
+    if number >= 0 { (number < result) == has_begun(@plan, @start, @end, number) }
   }
 
   // This is in microseconds, since the sum of two Durations could clamp.
-  spare = (@as_of - @start).micros() - @plan.training.length().micros() - @plan.gap.micros()
+  spare = (@end - @start).micros() - @plan.training.length().micros() - @plan.gap.micros()
   if spare < 0 { 0 } else { spare / @plan.step.micros() + 1 }
 }
 
 fn Schedule.window(self, number: Int) -> Window {
-  proved require number >= 0 and has_begun(@plan, @start, @as_of, number)
+  proved require number >= 0 and has_begun(@plan, @start, @end, number)
   claim is_window(result, @plan, @start, number)
 
   moved = @start + @plan.step * number
@@ -103,17 +101,17 @@ spec fn first_training_micros(plan: Plan) -> Int {
   }
 }
 
-// A test period that starts by `as_of` ends at a time that a Moment can hold.
-spec fn ends_in_time(plan: Plan, as_of: Moment) -> Bool {
-  as_of.micros() + plan.test.micros() <= 1 << 59
+// A test period that starts by `end` ends at a time that a Moment can hold.
+spec fn ends_in_time(plan: Plan, end: Moment) -> Bool {
+  end.micros() + plan.test.micros() <= 1 << 59
 }
 
 spec fn test_start_micros(plan: Plan, start: Moment, number: Int) -> Int {
   start.micros() + first_training_micros(plan) + plan.gap.micros() + number * plan.step.micros()
 }
 
-spec fn has_begun(plan: Plan, start: Moment, as_of: Moment, number: Int) -> Bool {
-  test_start_micros(plan, start, number) <= as_of.micros()
+spec fn has_begun(plan: Plan, start: Moment, end: Moment, number: Int) -> Bool {
+  test_start_micros(plan, start, number) <= end.micros()
 }
 
 spec fn is_window(window: Window, plan: Plan, start: Moment, number: Int) -> Bool {

@@ -29,6 +29,12 @@ fn Timeline.new(take items: List<Item>) -> Timeline fails Problem {
 
 fn Item.is_known_before_it_began(self) -> Bool { @known is some(known) and known < @began }
 
+// Without an `as_of`, every outcome that's given counts, however late it's dated.
+fn Item.is_pending(self, as_of: Moment?) -> Bool {
+  known = @known else return true
+  as_of is some(now) and known > now
+}
+
 fn Timeline.earliest(self) -> Moment? {
   claim result == @items.map(item => item.began).min()
 

@@ -16,7 +16,8 @@ pub data Split {
 }
 
 // Makes all the folds at once. `as_of` says that `items` has everything that began before that
-// time. By default, it's when the latest item began.
+// time, and that an outcome dated after it isn't known yet. Without it, the data reaches to when
+// the latest item began, and every outcome that's given counts.
 pub fn split(items: [Item], plan: Plan, as_of: Moment? = none) -> Split fails Problem {
   claim terminates
   claim succeeds == is_acceptable(items, plan, as_of)
@@ -53,6 +54,8 @@ pub type Splitter {
   timeline: Timeline,
   // It's none if there are no items to take a missing `start` or `as_of` from.
   schedule: Schedule?,
+  // Only the caller's own `as_of` holds outcomes back. The schedule's end may come from the items.
+  as_of: Moment?,
 }
 
 // Takes the same arguments as `split`.
@@ -67,9 +70,9 @@ pub fn Splitter.new(items: [Item], plan: Plan, as_of: Moment? = none) -> Splitte
   start = plan.start else timeline.earliest()
   end = as_of else timeline.latest()
   if start is some(from) and end is some(to) {
-    Splitter { timeline, schedule: Schedule(plan, from, to) }
+    Splitter { timeline, schedule: Schedule(plan, from, to), as_of }
   } else {
-    Splitter { timeline, schedule: none }
+    Splitter { timeline, schedule: none, as_of }
   }
 }
 
@@ -89,7 +92,7 @@ pub fn Splitter.fold(self, number: Int) -> Fold {
   claim result.number == number and @is_own_fold(result)
 
   schedule = @schedule else never
-  cut_fold(@timeline, schedule, number)
+  cut_fold(@timeline, schedule, number, @as_of)
 }
 
 // The claims' terms.
@@ -113,10 +116,10 @@ spec fn is_acceptable(items: [Item], plan: Plan, as_of: Moment?) -> Bool {
 }
 
 spec fn Splitter.is_for(self, items: [Item], plan: Plan, as_of: Moment?) -> Bool {
-  @timeline.items == items and match @schedule {
+  @timeline.items == items and @as_of == as_of and match @schedule {
     some(schedule) => schedule.plan == plan
       and start_of(items, plan) == schedule.start
-      and end_of(items, as_of) == schedule.as_of
+      and end_of(items, as_of) == schedule.end
     none => start_of(items, plan) is none or end_of(items, as_of) is none
   }
 }
@@ -124,14 +127,14 @@ spec fn Splitter.is_for(self, items: [Item], plan: Plan, as_of: Moment?) -> Bool
 spec fn Splitter.has_fold(self, number: Int) -> Bool {
   @schedule is some(schedule)
     and number >= 0
-    and has_begun(schedule.plan, schedule.start, schedule.as_of, number)
+    and has_begun(schedule.plan, schedule.start, schedule.end, number)
 }
 
 spec fn Splitter.is_own_fold(self, fold: Fold) -> Bool {
   @schedule is some(schedule)
     and is_window(fold.window, schedule.plan, schedule.start, fold.number)
     and has_right_sets(fold, @timeline.items)
-    and has_right_status(fold, @timeline.items, schedule.plan, schedule.as_of)
+    and has_right_status(fold, @timeline.items, schedule.plan, schedule.end, @as_of)
 }
 
 spec fn is_laid_out(number: Int, items: [Item], plan: Plan, as_of: Moment?) -> Bool {
@@ -146,7 +149,7 @@ spec fn is_fold_of(fold: Fold, items: [Item], plan: Plan, as_of: Moment?) -> Boo
     and end_of(items, as_of) is some(end)
     and is_window(fold.window, plan, start, fold.number)
     and has_right_sets(fold, items)
-    and has_right_status(fold, items, plan, end)
+    and has_right_status(fold, items, plan, end, as_of)
 }
 
 spec fn Split.has_number(self, number: Int) -> Bool {
