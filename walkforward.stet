@@ -5,7 +5,7 @@ pub module
 
 must not panic
 
-part schedule, timeline, purge, folds, refusals, promises
+part schedule, timeline, purge, folds, refusals, promises, replay
 
 // Every fold is in one of these lists, and each list is in order of time.
 pub data Split {
