@@ -76,3 +76,20 @@ test "an open test period lists the items that began after as_of" {
   folds = folds_of(fortnight(), plan, on(12))
   expect folds[3].status == :test_period_open and folds[3].test == [12, 13]
 }
+
+test "a gap of 45 days is accepted" {
+  items = List.filled_by(60, n => Item { began: on(n), known: on(n) })
+  long_gap = Plan { training: :rolling(10 * day), test: 5 * day, step: 5 * day, gap: 45 * day }
+  folds = folds_of(items, long_gap, on(60))
+  expect statuses(folds) == [:usable, :test_period_open]
+  expect folds[0].training == List<Size>.filled_by(10, n => n)
+  expect folds[0].test == [55, 56, 57, 58, 59]
+  expect folds[0].purged
+    == List.filled_by(45, n => Purged { position: 10 + n, reason: :began_in_gap })
+}
+
+test "a plan may ask for 200,000 training items" {
+  folds = folds_of(fortnight(), Plan { ..plan, min_training: 200_000 }, on(14))
+  too_small = Status.too_small(Shortage { training: 199_997, test: 0 })
+  expect statuses(folds) == List.filled(3, too_small) + [:outcomes_pending, :test_period_open]
+}
