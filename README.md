@@ -121,6 +121,7 @@ These hold for all inputs, of both `split` and `Splitter`.
 - An item is purged only if it began in the gap, or had no outcome by the time that the gap began. The reason given is true.
 - A fold's status is as the table says. A usable fold has enough items, and each of its training and test items has an outcome. If you give `as_of`, each had it by then.
 - Input is refused exactly when one of the Problems above applies. The refusal names the first that does, and for `:known_before_began`, the first such item.
+- Any times, lengths and counts make a Plan or an Item, so no field has a limit that turns input away before `split` sees it.
 - Every call ends. Nothing panics, given enough memory and a fold number in `0..fold_count()`.
 
 The proofs take some of Stet's standard library on trust. Speed and memory aren't proved. Nothing can check that your times are true, or that you've given every item and outcome.

@@ -139,6 +139,28 @@ proof fn right_sets_lose_no_item(fold: Fold, items: [Item]) {
   claim loses_no_item(fold, items)
 }
 
+// Good input is never refused. The other proofs are given a Plan and Items, so they'd still hold if
+// a limit on a field turned good values away. These two start from plain values, and fail if it
+// does.
+pub proof fn any_values_make_a_plan(
+  length: Duration,
+  test: Duration,
+  step: Duration,
+  gap: Duration,
+  start: Moment?,
+  min_training: Size,
+  min_test: Size,
+) {
+  claim every training in [Training.rolling(length), Training.expanding(length)] {
+    Plan { training, test, step, gap, start, min_training, min_test }.is_valid()
+      == (length > 0s and test > 0s and step > 0s and gap >= 0s)
+  }
+}
+
+pub proof fn any_times_make_an_item(began: Moment, known: Moment?) {
+  claim Item { began, known }.began == began and Item { began, known }.known == known
+}
+
 // `after` is `before` with more items at its end and some missing outcomes filled in, and none of
 // that is earlier than `time`.
 spec fn adds_only_later_data(before: [Item], after: [Item], time: Moment) -> Bool {
