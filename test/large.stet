@@ -43,4 +43,15 @@ fn split_a_million() {
       panic("an expanding fold has the wrong items")
     }
   }
+
+  // One item in a thousand is still open, and is dated 31 December 9999.
+  for edit item in items {
+    if item.began.seconds() % 60_000 == 0 { item.known = Moment.epoch() + 24h * 2_932_896 }
+  }
+
+  // Halfway through, 499 folds wait for those, one for a recent outcome, and one is still open.
+  replayed = walkforward.split(items, rolling, as_of: Moment.epoch() + 500_000m)
+  if replayed.usable.size != 49_490 or replayed.incomplete.size != 501 {
+    panic("a replayed fold has the wrong status")
+  }
 }
