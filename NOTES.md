@@ -1,14 +1,5 @@
 # Notes
 
-## Open questions about the spec
-- **When is a fold "complete"?** The spec doesn't say. Here it's complete once the data reaches the end of its test period and every test item has an outcome, dated no later than `as_of` if that's given. Other folds are returned apart, and never as usable.
-- **How far does the data reach?** Here it's to when the latest item began, unless the caller gives `as_of`. So without `as_of`, one item that's wrongly dated far ahead closes every test period before it, and a half-filled one can be offered as usable, and then change. Should `as_of` be required?
-- **Should the number of folds have a limit?** Here it has none, since the spec asks for every fold that's too small. So one stray date can make `split` run out of memory. A limit in the plan would turn that into a refusal, but could refuse good input too.
-- **What is "later data"?** Here it's items, added at the end of the list, that began no earlier than the time that the data had reached, and outcomes that became known no earlier than that time. A record of something earlier is a correction, and can change a complete fold whose test period ends after it. A call whose `as_of` is before one of a fold's test outcomes is a replay, and not later data for that fold.
-- **Is the gap part of the training length?** Here it isn't. It lies between a training period of the full length and the test period.
-- **May an outcome become known exactly one gap before the test period?** The spec forbids only "later than", so it may. With no gap, an outcome that arrives at the very start of the test period is trained on.
-- **What is "too small"?** The caller says how many training and test items a fold needs. The default is one of each.
-
 ## Rules that must always hold
 1. I never train on an outcome that became known later than the safety gap before the test period.
 2. Items that began at the same time are never split between training and test.
@@ -21,6 +12,14 @@
 9. If I set `as_of` back, I get the complete folds that I'd have got on that date, when the later items and outcomes weren't there. Only the items' positions may differ.
 
 ## Other rules that a user would notice
+- A fold is complete once the data reaches the end of its test period and every test item has an outcome, dated no later than `as_of` if that's given. Other folds are returned apart, and never as usable.
+- `as_of` is optional. Without it, the data reaches to when the latest item began, even if that item is wrongly dated far ahead, and every outcome that's given counts.
+- The number of folds has no limit, even if a stray date makes more than memory can hold.
+- Later data is items, added at the end of the list, that began no earlier than the time that the data had reached, and outcomes that became known no earlier than that time. A record of something earlier is a correction, and can change a complete fold whose test period ends after it.
+- A call whose `as_of` is before one of a fold's test outcomes is a replay, and not later data for that fold, even if the call before it gave no `as_of`.
+- The gap isn't part of the training length. It lies between a training period of the full length and the test period.
+- An outcome may become known exactly one gap before the test period. With no gap, one that arrives at the very start of the test period is trained on.
+- A fold is too small if it has fewer training or test items than the caller asks for. The default is one of each.
 - An item that began before a fold's training period, or after its test period, isn't in that fold at all, and isn't listed as purged.
 - Items that began together may be divided between training and purged, since their outcomes can come at different times.
 - A step shorter than the test length tests an item in several folds. A longer one leaves some items untested.
