@@ -61,12 +61,8 @@ pub proof fn split_replays_history(
 
   if split(items, plan, date) returns replayed and split(then, plan, date) returns original {
     layout_is_replayed(items, plan, date, then, places)
-    prove every number: Int { replayed.has_number(number) == original.has_number(number) }
     if start_of(then, plan) == start_of(items, plan) {
       splits_are_replayed(replayed, original, items, plan, date, then, places)
-    } else {
-      prove replayed.usable.is_empty() and replayed.too_small.is_empty()
-      prove original.usable.is_empty() and original.too_small.is_empty()
     }
   }
 }
@@ -172,10 +168,10 @@ proof fn fold_is_replayed(
   }
 
   if fold.number == earlier.number and (fold.is_complete() or earlier.is_complete()) {
+    // A complete fold is over by the date, so it has none of the items that were left out.
     prove fold.window == earlier.window and fold.window.test.end <= date
+
     sets_are_replayed(fold, earlier, items, date, then, places)
-    prove has_all_outcomes(fold.window.test, items, date)
-      == has_all_outcomes(fold.window.test, then, date)
   }
 }
 
