@@ -115,7 +115,7 @@ These hold for all inputs, of both `split` and `Splitter`.
 - Every training item began before every test item of its fold, so items that began together are never split between the two.
 - Later data never changes a complete fold. Later data means items added at the end of the list, and missing outcomes filled in, none of them earlier than the time that the data had reached. The plan has to stay the same, and the time that the data reaches mustn't move back. If the first call gave no `as_of` and the second does, this leaves out any fold for which the second is a replay. The later call can still be refused, if what's new has one of the Problems above.
 - Nor does a record that arrives out of order, if it comes after that fold: for any one complete fold, it's enough that nothing new is earlier than the end of its test period, that the data still reaches that far, and that the call isn't a replay for it.
-- If you set `as_of` back, you get the complete folds that the same plan and `as_of` would have given on that date, without the later items and outcomes. Only the items' positions may differ. The remaining items have to be in the same order, and the replay can still be refused, if a later item is known before it began.
+- If you set `as_of` back, you get the complete folds that the same plan and `as_of` would have given on that date, without the later items and outcomes. Only the items' positions may differ. The remaining items have to be in the same order, and the replay can still be refused, if the later items bring one of the Problems above.
 - There's one fold for each test period that has begun, with the plan's lengths, step and gap.
 - Each item that began within a fold appears just once across its three lists, and no other item does.
 - An item is purged only if it began in the gap, or had no outcome by the time that the gap began. The reason given is true.
