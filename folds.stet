@@ -10,6 +10,8 @@ pub data Fold {
   window: Window,
   training: List<Size>,
   test: List<Size>,
+  // These began in the test period, but their deadlines passed with no outcome.
+  overdue: List<Size>,
   purged: List<Purged>,
   status: Status,
 }
@@ -34,22 +36,36 @@ pub fn Fold.is_complete(self) -> Bool {
 fn cut_fold(timeline: Timeline, schedule: Schedule, number: Int, as_of: Moment?) -> Fold {
   proved require number >= 0 and has_begun(schedule.plan, schedule.start, schedule.end, number)
   claim result.number == number and is_window(result.window, schedule.plan, schedule.start, number)
-  claim has_right_sets(result, timeline.items)
+  claim has_right_sets(result, timeline.items, schedule.plan, schedule.end)
   claim has_right_status(result, timeline.items, schedule.plan, schedule.end, as_of)
 
+  plan = schedule.plan
   window = schedule.window(number)
   (training, purged) = timeline.divide_past(window)
-  test = timeline.within(window.test)
+  (test, overdue) = timeline.divide_test(window, plan, schedule.end)
   status: Status = if schedule.end < window.test.end {
     :test_period_open
-  } else if test.any(position => timeline.items[position].is_pending(as_of)) {
+  } else if test.any(position => timeline.items[position].is_pending(plan.deadline, as_of)) {
     // Scoring only the items that have finished would favor those that finish quickly.
     :outcomes_pending
   } else {
-    schedule.plan.status_by_size(training.size, test.size)
+    plan.status_by_size(training.size, test.size)
   }
 
-  Fold { number, window, training, test, purged, status }
+  Fold { number, window, training, test, overdue, purged, status }
+}
+
+// Divides the items that began in the test period into those that are tested on and those that are
+// overdue when the data reaches `end`.
+fn Timeline.divide_test(self, window: Window, plan: Plan, end: Moment) -> (List<Size>, List<Size>) {
+  proved require window.test.start <= window.test.end
+  claim is_test_set(result.0, window, @items, plan, end)
+  claim is_overdue_set(result.1, window, @items, plan, end)
+
+  begun = @within(window.test)
+  test = begun.filter(position => not @items[position].is_overdue(plan.deadline, end))
+  overdue = begun.filter(position => @items[position].is_overdue(plan.deadline, end))
+  (test, overdue)
 }
 
 fn Plan.status_by_size(self, training: Size, test: Size) -> Status {
@@ -62,22 +78,47 @@ fn Plan.status_by_size(self, training: Size, test: Size) -> Status {
 
 // The claims' terms.
 
-spec fn is_test_set(test: [Size], window: Window, items: [Item]) -> Bool {
-  is_in_order(test, items)
-    and every position, item in items { test.has(position) == window.test.has(item.began) }
+spec fn is_tested(item: Item, window: Window, plan: Plan, end: Moment) -> Bool {
+  window.test.has(item.began) and not is_overdue_at(end, item, plan)
 }
 
-spec fn has_right_sets(fold: Fold, items: [Item]) -> Bool {
+spec fn is_test_set(test: [Size], window: Window, items: [Item], plan: Plan, end: Moment) -> Bool {
+  is_in_order(test, items)
+    and every position, item in items { test.has(position) == is_tested(item, window, plan, end) }
+}
+
+spec fn is_overdue_set(
+  overdue: [Size],
+  window: Window,
+  items: [Item],
+  plan: Plan,
+  end: Moment,
+) -> Bool {
+  is_in_order(overdue, items) and every position, item in items {
+    overdue.has(position) == (window.test.has(item.began) and is_overdue_at(end, item, plan))
+  }
+}
+
+spec fn has_right_sets(fold: Fold, items: [Item], plan: Plan, end: Moment) -> Bool {
   is_training_set(fold.training, fold.window, items)
-    and is_test_set(fold.test, fold.window, items)
+    and is_test_set(fold.test, fold.window, items, plan, end)
+    and is_overdue_set(fold.overdue, fold.window, items, plan, end)
     and is_purged_set(fold.purged, fold.window, items)
 }
 
-spec fn has_all_outcomes(period: Period, items: [Item], as_of: Moment?) -> Bool {
+spec fn has_all_outcomes(
+  window: Window,
+  items: [Item],
+  plan: Plan,
+  end: Moment,
+  as_of: Moment?,
+) -> Bool {
   every item in items {
-    not period.has(item.began) or match as_of {
-      some(now) => is_known_by(item, now)
-      none => item.known is not none
+    if is_tested(item, window, plan, end) {
+      not misses_deadline(item, plan) and match as_of {
+        some(now) => is_known_by(item, now)
+        none => item.known is not none
+      }
     }
   }
 }
@@ -90,7 +131,7 @@ spec fn has_right_status(
   as_of: Moment?,
 ) -> Bool {
   is_over = fold.window.test.end <= end
-  has_outcomes = has_all_outcomes(fold.window.test, items, as_of)
+  has_outcomes = has_all_outcomes(fold.window, items, plan, end, as_of)
   is_enough = fold.training.size >= plan.min_training and fold.test.size >= plan.min_test
   match fold.status {
     :test_period_open => not is_over

@@ -103,7 +103,7 @@ pub proof fn splitter_offers_only_scorable_folds(
 
 // An item that began within the fold is listed once, and no other item is listed at all.
 spec fn loses_no_item(fold: Fold, items: [Item]) -> Bool {
-  listed = fold.training + fold.purged.map(purged => purged.position) + fold.test
+  listed = fold.training + fold.purged.map(purged => purged.position) + fold.test + fold.overdue
   (every position, item in items {
     listed.has(position) == (fold.window.training.start <= item.began < fold.window.test.end)
   })
@@ -117,11 +117,11 @@ pub proof fn split_loses_no_item(items: [Item], plan: Plan, as_of: Moment?) {
     every fold in folds.usable + folds.too_small + folds.incomplete { loses_no_item(fold, items) }
   }
 
-  if split(items, plan, as_of) returns folds {
+  if split(items, plan, as_of) returns folds and end_of(items, as_of) is some(end) {
     prove every fold in folds.usable + folds.too_small + folds.incomplete {
       loses_no_item(fold, items)
     } by {
-      right_sets_lose_no_item(fold, items)
+      right_sets_lose_no_item(fold, items, plan, end)
     }
   }
 }
@@ -132,8 +132,8 @@ pub proof fn splitter_loses_no_item(items: [Item], plan: Plan, as_of: Moment?, n
   }
 }
 
-proof fn right_sets_lose_no_item(fold: Fold, items: [Item]) {
-  require has_right_sets(fold, items)
+proof fn right_sets_lose_no_item(fold: Fold, items: [Item], plan: Plan, end: Moment) {
+  require has_right_sets(fold, items, plan, end)
   require fold.window.training.start <= fold.window.training.end
   require fold.window.training.end <= fold.window.test.start <= fold.window.test.end
   claim loses_no_item(fold, items)
@@ -376,14 +376,24 @@ proof fn complete_fold_is_fixed(
   // The window stays where it was, and all that's new comes after it.
   prove again.window == fold.window and adds_only_later_data(before, after, fold.window.test.end)
 
-  sets_are_fixed(fold, again, before, after)
+  if end_of(before, as_of) is some(end) and end_of(after, later) is some(now) {
+    sets_are_fixed(fold, again, before, end, after, now, plan)
+  }
 }
 
-proof fn sets_are_fixed(fold: Fold, again: Fold, before: [Item], after: [Item]) {
+proof fn sets_are_fixed(
+  fold: Fold,
+  again: Fold,
+  before: [Item],
+  end: Moment,
+  after: [Item],
+  now: Moment,
+  plan: Plan,
+) {
   require again.window == fold.window
   require fold.window.training.end <= fold.window.test.start < fold.window.test.end
   require adds_only_later_data(before, after, fold.window.test.end)
-  require has_right_sets(fold, before), has_right_sets(again, after)
+  require has_right_sets(fold, before, plan, end), has_right_sets(again, after, plan, now)
   claim again.training == fold.training
   claim again.test == fold.test
   claim again.purged == fold.purged

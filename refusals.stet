@@ -9,6 +9,7 @@ pub type Problem =
   | test_not_positive
   | step_not_positive
   | gap_negative
+  | deadline_negative
   | past_end_of_time
   | known_before_began(Size)  // The item's position in the list.
 
@@ -19,6 +20,7 @@ Problem is Shown {
       :test_not_positive => "the test length has to be more than zero"
       :step_not_positive => "the step has to be more than zero"
       :gap_negative => "the safety gap can't be negative"
+      :deadline_negative => "the deadline can't be negative"
       :past_end_of_time => "a test period could end after the last time that a Moment can hold"
       :known_before_began(position) => "the outcome of item {position} is known before it began"
     }
@@ -34,6 +36,7 @@ spec fn has_problem(problem: Problem, items: [Item], plan: Plan, as_of: Moment?)
     :test_not_positive => plan.test <= 0s
     :step_not_positive => plan.step <= 0s
     :gap_negative => plan.gap < 0s
+    :deadline_negative => plan.deadline is some(wait) and wait < 0s
     :past_end_of_time => start_of(items, plan) is not none
       and end_of(items, as_of) is some(end)
       and not ends_in_time(plan, end)
@@ -48,8 +51,9 @@ spec fn rank(problem: Problem, items: [Item]) -> Int {
     :test_not_positive => 1
     :step_not_positive => 2
     :gap_negative => 3
-    :known_before_began(position) => 4 + position
-    :past_end_of_time => 4 + items.size
+    :deadline_negative => 4
+    :known_before_began(position) => 5 + position
+    :past_end_of_time => 5 + items.size
   }
 }
 

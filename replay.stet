@@ -32,6 +32,7 @@ spec fn is_same_fold(fold: Fold, earlier: Fold, places: [Size]) -> Bool {
     and fold.status == earlier.status
     and lists_same_items(fold.training, earlier.training, places)
     and lists_same_items(fold.test, earlier.test, places)
+    and lists_same_items(fold.overdue, earlier.overdue, places)
     and lists_same_items(positions_of(fold.purged), positions_of(earlier.purged), places)
     and every at, purged in earlier.purged { fold.purged[at].reason == purged.reason }
 }
@@ -171,7 +172,7 @@ proof fn fold_is_replayed(
     // A complete fold is over by the date, so it has none of the items that were left out.
     prove fold.window == earlier.window and fold.window.test.end <= date
 
-    sets_are_replayed(fold, earlier, items, date, then, places)
+    sets_are_replayed(fold, earlier, items, plan, date, then, places)
   }
 }
 
@@ -179,20 +180,23 @@ proof fn sets_are_replayed(
   fold: Fold,
   earlier: Fold,
   items: [Item],
+  plan: Plan,
   date: Moment,
   then: [Item],
   places: [Size],
 ) {
   require are_records_on(date, then, places, items), fold.window == earlier.window
   require fold.window.training.end <= fold.window.test.start < fold.window.test.end <= date
-  require has_right_sets(fold, items), has_right_sets(earlier, then)
+  require has_right_sets(fold, items, plan, date), has_right_sets(earlier, then, plan, date)
   claim lists_same_items(fold.training, earlier.training, places)
   claim lists_same_items(fold.test, earlier.test, places)
+  claim lists_same_items(fold.overdue, earlier.overdue, places)
   claim lists_same_items(positions_of(fold.purged), positions_of(earlier.purged), places)
   claim every at, purged in earlier.purged { fold.purged.get(at)?.reason == purged.reason }
 
   order_is_replayed(fold.training, earlier.training, items, date, then, places)
   order_is_replayed(fold.test, earlier.test, items, date, then, places)
+  order_is_replayed(fold.overdue, earlier.overdue, items, date, then, places)
   order_is_replayed(
     positions_of(fold.purged),
     positions_of(earlier.purged),

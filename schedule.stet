@@ -20,6 +20,9 @@ pub data Plan {
   min_training: Size = 1,
   // So is one with fewer test items than this.
   min_test: Size = 1,
+  // How long after an item began its outcome may come. A test item with none by then is overdue,
+  // and is left out. By default, a fold waits for every outcome.
+  deadline: Duration? = none,
 }
 
 // The times from `start` up to, but not including, `end`.
@@ -41,6 +44,7 @@ fn Plan.check(self) fails Problem {
   if @test <= 0s { fail :test_not_positive }
   if @step <= 0s { fail :step_not_positive }
   if @gap < 0s { fail :gap_negative }
+  if @deadline is some(wait) and wait < 0s { fail :deadline_negative }
 }
 
 // The windows of a plan whose first training period begins at `start`. There's one for each test
@@ -92,7 +96,11 @@ fn Schedule.window(self, number: Int) -> Window {
 // The claims' terms. They count in microseconds, where a claim's arithmetic is exact.
 
 pub spec fn Plan.is_valid(self) -> Bool {
-  first_training_micros(self) > 0 and @test > 0s and @step > 0s and @gap >= 0s
+  first_training_micros(self) > 0
+    and @test > 0s
+    and @step > 0s
+    and @gap >= 0s
+    and (@deadline is not some(wait) or wait >= 0s)
 }
 
 spec fn first_training_micros(plan: Plan) -> Int {

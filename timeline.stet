@@ -29,10 +29,11 @@ fn Timeline.new(take items: List<Item>) -> Timeline fails Problem {
 
 fn Item.is_known_before_it_began(self) -> Bool { @known is some(known) and known < @began }
 
-// Without an `as_of`, every outcome that's given counts, however late it's dated.
-fn Item.is_pending(self, as_of: Moment?) -> Bool {
+// An outcome that misses the deadline is like a missing one. Without an `as_of`, any other counts,
+// however far ahead it's dated.
+fn Item.is_pending(self, deadline: Duration?, as_of: Moment?) -> Bool {
   known = @known else return true
-  as_of is some(now) and known > now
+  not @is_on_time(deadline) or (as_of is some(now) and known > now)
 }
 
 fn Timeline.earliest(self) -> Moment? {

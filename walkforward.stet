@@ -5,7 +5,7 @@ pub module
 
 must not panic
 
-part schedule, timeline, purge, folds, refusals, promises, replay
+part schedule, timeline, deadline, purge, folds, refusals, promises, replay
 
 // Every fold is in one of these lists, and each list is in order of time.
 pub data Split {
@@ -17,7 +17,7 @@ pub data Split {
 
 // Makes all the folds at once. `as_of` says that `items` has everything that began before that
 // time, and that an outcome dated after it isn't known yet. Without it, the data reaches to when
-// the latest item began, and every outcome that's given counts.
+// the latest item began, and every outcome that's given counts, unless it misses a deadline.
 pub fn split(items: [Item], plan: Plan, as_of: Moment? = none) -> Split fails Problem {
   claim terminates
   claim succeeds == is_acceptable(items, plan, as_of)
@@ -133,7 +133,7 @@ spec fn Splitter.has_fold(self, number: Int) -> Bool {
 spec fn Splitter.is_own_fold(self, fold: Fold) -> Bool {
   @schedule is some(schedule)
     and is_window(fold.window, schedule.plan, schedule.start, fold.number)
-    and has_right_sets(fold, @timeline.items)
+    and has_right_sets(fold, @timeline.items, schedule.plan, schedule.end)
     and has_right_status(fold, @timeline.items, schedule.plan, schedule.end, @as_of)
 }
 
@@ -148,7 +148,7 @@ spec fn is_fold_of(fold: Fold, items: [Item], plan: Plan, as_of: Moment?) -> Boo
   start_of(items, plan) is some(start)
     and end_of(items, as_of) is some(end)
     and is_window(fold.window, plan, start, fold.number)
-    and has_right_sets(fold, items)
+    and has_right_sets(fold, items, plan, end)
     and has_right_status(fold, items, plan, end, as_of)
 }
 

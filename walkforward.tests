@@ -112,6 +112,7 @@ test "a fold has its sets, and what was purged" {
     window: first_window,
     training: [0, 1, 2, 3, 5, 7, 8, 9],
     test: [12, 13, 14, 15, 16],
+    overdue: [],
     purged: [
       Purged { position: 4, reason: :known_in_gap },
       Purged { position: 6, reason: :unknown_at_test_start },
@@ -224,7 +225,7 @@ test "with no gap, items that began at the boundary are all tested" {
 
 test "a refusal names the first thing that's wrong, until all of them are mended" {
   var items = [item(1, 1), item(5, 4), open_item(0), item(3, 2)]
-  var plan = Plan { training: :rolling(0s), test: 0s, step: 0s, gap: -1us }
+  var plan = Plan { training: :rolling(0s), test: 0s, step: 0s, gap: -1us, deadline: -1us }
   expect split(items, plan, last_moment) fails :training_not_positive
   plan.training = :rolling(day)
   expect split(items, plan, last_moment) fails :test_not_positive
@@ -233,6 +234,8 @@ test "a refusal names the first thing that's wrong, until all of them are mended
   plan.step = day
   expect split(items, plan, last_moment) fails :gap_negative
   plan.gap = 0s
+  expect split(items, plan, last_moment) fails :deadline_negative
+  plan.deadline = 0s
   expect split(items, plan, last_moment) fails :known_before_began(1)
   items[1].known = on(5)
   expect split(items, plan, last_moment) fails :known_before_began(3)
@@ -248,6 +251,7 @@ test message {
   :test_not_positive     => "the test length has to be more than zero"
   :step_not_positive     => "the step has to be more than zero"
   :gap_negative          => "the safety gap can't be negative"
+  :deadline_negative     => "the deadline can't be negative"
   :past_end_of_time      => "a test period could end after the last time that a Moment can hold"
   :known_before_began(0) => "the outcome of item 0 is known before it began"
   :known_before_began(7) => "the outcome of item 7 is known before it began"

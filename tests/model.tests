@@ -20,6 +20,7 @@ data Settings {
   start: Hour?,
   min_training: Few,
   min_test: Few,
+  deadline: Wait?,
 }
 
 fn at(hour: Int) -> Moment { Moment.epoch() + 1h * hour }
@@ -37,6 +38,7 @@ fn Settings.plan(self) -> Plan {
     start: @start.map(hour => at(hour)),
     min_training: @min_training,
     min_test: @min_test,
+    deadline: @deadline.map(hours => 1h * hours),
   }
 }
 
@@ -67,13 +69,20 @@ fn model_fold(
 ) -> Fold {
   test_start = until + settings.gap
   test_end = test_start + settings.test
-  var training = List<Size>(), test = List<Size>(), purged = List<Purged>(), is_waiting = false
+  var training = List<Size>(), test = List<Size>(), overdue = List<Size>()
+  var purged = List<Purged>(), is_waiting = false
   for hour in from..test_end {
     for position, row in rows {
       if row.began != hour { continue }
-      if hour >= test_start {
+      is_late = settings.deadline is some(limit) and (row.wait is not some(wait) or wait > limit)
+      if hour >= test_start
+          and is_late
+          and settings.deadline is some(limit)
+          and now > hour + limit {
+        overdue.push(position)
+      } else if hour >= test_start {
         test.push(position)
-        if row.wait is none { is_waiting = true }
+        if row.wait is none or is_late { is_waiting = true }
         if row.wait is some(wait) and as_of is some(asked) and hour + wait > asked {
           is_waiting = true
         }
@@ -104,7 +113,7 @@ fn model_fold(
     test: Period { start: at(test_start), end: at(test_end) },
   }
 
-  Fold { number, window, training, test, purged, status }
+  Fold { number, window, training, test, overdue, purged, status }
 }
 
 test "the folds are the model's" (rows: List<Row>, settings: Settings, as_of: Hour?) {
@@ -148,6 +157,7 @@ fn renumbered(fold: Fold, places: [Size]) -> Fold {
     ..fold,
     training: fold.training.map(position => places[position]),
     test: fold.test.map(position => places[position]),
+    overdue: fold.overdue.map(position => places[position]),
     purged: fold.purged.map(purged => Purged { ..purged, position: places[purged.position] }),
   }
 }
@@ -194,6 +204,7 @@ test "any times and lengths give exact folds or a refusal" (items: List<Item>, p
       :test_not_positive => plan.test <= 0s
       :step_not_positive => plan.step <= 0s
       :gap_negative => plan.gap < 0s
+      :deadline_negative => plan.deadline is some(wait) and wait < 0s
       :past_end_of_time => items.any(item => item.began.micros() + plan.test.micros() > 1 << 59)
       :known_before_began(position) =>
         items[position].known is some(known) and known < items[position].began

@@ -93,3 +93,75 @@ test "a plan may ask for 200,000 training items" {
   too_small = Status.too_small(Shortage { training: 199_997, test: 0 })
   expect statuses(folds) == List.filled(3, too_small) + [:outcomes_pending, :test_period_open]
 }
+
+const with_deadline = Plan { ..plan, deadline: 3 * day }
+
+// One item a day on days 0 to 13, each known the next day, except for the one at `position`.
+fn quick_except(position: Size, known: Moment?) -> List<Item> {
+  List.filled_by(14, n => Item {
+    began: on(n),
+    known: if n == position { known } else { on(n + 1) },
+  })
+}
+
+fn test_side(fold: Fold) -> (Status, List<Size>, List<Size>) {
+  (fold.status, fold.test, fold.overdue)
+}
+
+test "an item with no outcome by its deadline is overdue, and doesn't hold its fold up" {
+  folds = folds_of(quick_except(6, none), with_deadline, on(14))
+  expect test_side(folds[0]) == (:usable, [7], [6])
+  expect folds[0].training == [0, 1, 2, 3, 4]
+  expect folds[0].purged == [Purged { position: 5, reason: :began_in_gap }]
+
+  late = quick_except(6, each(on(9) + 1us, on(2_932_896)))
+  expect folds_of(late, with_deadline, on(14))[0] == folds[0]
+}
+
+test "an outcome dated exactly at the deadline is on time" {
+  folds = folds_of(quick_except(6, on(9)), with_deadline, on(14))
+  expect test_side(folds[0]) == (:usable, [6, 7], [])
+}
+
+test "an item isn't overdue until the data reaches past its deadline" {
+  items = quick_except(6, each(none, some(on(9) + 1us)))
+  expect test_side(folds_of(items, with_deadline, on(9))[0]) == (:outcomes_pending, [6, 7], [])
+  expect test_side(folds_of(items, with_deadline, on(9) + 1us)[0]) == (:usable, [7], [6])
+}
+
+test "without as_of, a late outcome keeps its fold waiting, and an on-time one counts" {
+  late = folds_of(quick_except(11, on(15)), with_deadline, none)
+  expect test_side(late[2]) == (:outcomes_pending, [10, 11], [])
+
+  on_time = folds_of(quick_except(11, on(14)), with_deadline, none)
+  expect test_side(on_time[2]) == (:usable, [10, 11], [])
+}
+
+test "an on-time outcome dated after as_of keeps its fold waiting" {
+  folds = folds_of(quick_except(7, on(10)), with_deadline, on(10) - 1us)
+  expect test_side(folds[0]) == (:outcomes_pending, [6, 7], [])
+}
+
+test "a deadline of zero only takes outcomes that are known at once" {
+  folds = folds_of(quick_except(7, on(7)), Plan { ..plan, deadline: 0s }, on(14))
+  expect test_side(folds[0]) == (:usable, [7], [6])
+  expect test_side(folds[1]) == (one_test_item_short, [], [8, 9])
+  expect test_side(folds[2]) == (one_test_item_short, [], [10, 11])
+  expect test_side(folds[3]) == (one_test_item_short, [], [12, 13])
+}
+
+const longest = (1 << 60) * 1us
+
+test "a deadline beyond the end of time never passes" {
+  items = quick_except(6, none)
+  folds = folds_of(items, Plan { ..plan, deadline: longest }, on(14))
+  expect folds == folds_of(items, plan, on(14))
+  expect folds[0].status == :outcomes_pending
+}
+
+test "a negative deadline is refused, even with no items" {
+  negative = Plan { ..plan, deadline: -1us }
+  expect walkforward.split([], negative, on(14)) fails :deadline_negative
+  expect Splitter([], negative, on(14)) fails :deadline_negative
+  expect walkforward.split([], Plan { ..negative, gap: -1us }, on(14)) fails :gap_negative
+}

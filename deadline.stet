@@ -1,0 +1,30 @@
+// How long a plan waits for an outcome. The code compares lengths of time, since adding a long
+// deadline to a Moment would clamp.
+
+part of walkforward
+
+// With no deadline, any outcome is on time.
+fn Item.is_on_time(self, deadline: Duration?) -> Bool {
+  known = @known else return false
+  deadline is not some(wait) or known - @began <= wait
+}
+
+// `end` is the time that the data reaches. At the deadline itself, the outcome could still come.
+fn Item.is_overdue(self, deadline: Duration?, end: Moment) -> Bool {
+  deadline is some(wait) and end - @began > wait and not @is_on_time(wait)
+}
+
+// The claims' terms.
+
+spec fn deadline_micros(item: Item, wait: Duration) -> Int { item.began.micros() + wait.micros() }
+
+spec fn misses_deadline(item: Item, plan: Plan) -> Bool {
+  plan.deadline is some(wait)
+    and (item.known is not some(known) or known.micros() > deadline_micros(item, wait))
+}
+
+spec fn is_overdue_at(end: Moment, item: Item, plan: Plan) -> Bool {
+  plan.deadline is some(wait)
+    and misses_deadline(item, plan)
+    and deadline_micros(item, wait) < end.micros()
+}
