@@ -16,10 +16,11 @@ pub data Fold {
   status: Status,
 }
 
-// A fold that's usable or too small is complete, and later data won't change it.
+// A fold with one of the first three is complete, and later data won't change it.
 pub type Status =
   | usable
   | too_small(Shortage)
+  | too_many_overdue  // It's large enough, but more than `max_overdue` percent were left out.
   | test_period_open  // The data doesn't reach the end of the test period yet.
   | outcomes_pending  // The test period is over, but one of its outcomes isn't known yet.
 
@@ -30,7 +31,7 @@ pub fn Fold.is_complete(self) -> Bool {
   claim terminates
   claim result == (@status is not :test_period_open and @status is not :outcomes_pending)
 
-  @status is :usable | :too_small(_)
+  @status is :usable | :too_small(_) | :too_many_overdue
 }
 
 fn cut_fold(timeline: Timeline, schedule: Schedule, number: Int, as_of: Moment?) -> Fold {
@@ -49,7 +50,7 @@ fn cut_fold(timeline: Timeline, schedule: Schedule, number: Int, as_of: Moment?)
     // Scoring only the items that have finished would favor those that finish quickly.
     :outcomes_pending
   } else {
-    plan.status_by_size(training.size, test.size)
+    plan.status_by_size(training.size, test.size, overdue.size)
   }
 
   Fold { number, window, training, test, overdue, purged, status }
@@ -68,12 +69,21 @@ fn Timeline.divide_test(self, window: Window, plan: Plan, end: Moment) -> (List<
   (test, overdue)
 }
 
-fn Plan.status_by_size(self, training: Size, test: Size) -> Status {
-  if training >= @min_training and test >= @min_test { return :usable }
-  :too_small(Shortage {
-    training: max(@min_training - training, 0),
-    test: max(@min_test - test, 0),
-  })
+fn Plan.status_by_size(self, training: Size, test: Size, overdue: Size) -> Status {
+  proved require @is_valid()
+
+  if training < @min_training or test < @min_test {
+    return :too_small(Shortage {
+      training: max(@min_training - training, 0),
+      test: max(@min_test - test, 0),
+    })
+  }
+
+  if i128(overdue) * 100 > i128(test + overdue) * @max_overdue {
+    :too_many_overdue
+  } else {
+    :usable
+  }
 }
 
 // The claims' terms.
@@ -133,10 +143,13 @@ spec fn has_right_status(
   is_over = fold.window.test.end <= end
   has_outcomes = has_all_outcomes(fold.window, items, plan, end, as_of)
   is_enough = fold.training.size >= plan.min_training and fold.test.size >= plan.min_test
+  has_few_overdue =
+    100 * fold.overdue.size <= plan.max_overdue * (fold.test.size + fold.overdue.size)
   match fold.status {
     :test_period_open => not is_over
     :outcomes_pending => is_over and not has_outcomes
-    :usable => is_over and has_outcomes and is_enough
+    :usable => is_over and has_outcomes and is_enough and has_few_overdue
+    :too_many_overdue => is_over and has_outcomes and is_enough and not has_few_overdue
     :too_small(shortage) => is_over
       and has_outcomes
       and not is_enough

@@ -10,6 +10,7 @@ pub type Problem =
   | step_not_positive
   | gap_negative
   | deadline_negative
+  | max_overdue_out_of_range
   | past_end_of_time
   | known_before_began(Size)  // The item's position in the list.
 
@@ -21,6 +22,7 @@ Problem is Shown {
       :step_not_positive => "the step has to be more than zero"
       :gap_negative => "the safety gap can't be negative"
       :deadline_negative => "the deadline can't be negative"
+      :max_overdue_out_of_range => "max_overdue has to be a percentage from 0 to 100"
       :past_end_of_time => "a test period could end after the last time that a Moment can hold"
       :known_before_began(position) => "the outcome of item {position} is known before it began"
     }
@@ -37,6 +39,7 @@ spec fn has_problem(problem: Problem, items: [Item], plan: Plan, as_of: Moment?)
     :step_not_positive => plan.step <= 0s
     :gap_negative => plan.gap < 0s
     :deadline_negative => plan.deadline is some(wait) and wait < 0s
+    :max_overdue_out_of_range => not (0 <= plan.max_overdue <= 100)
     :past_end_of_time => start_of(items, plan) is not none
       and end_of(items, as_of) is some(end)
       and not ends_in_time(plan, end)
@@ -52,8 +55,9 @@ spec fn rank(problem: Problem, items: [Item]) -> Int {
     :step_not_positive => 2
     :gap_negative => 3
     :deadline_negative => 4
-    :known_before_began(position) => 5 + position
-    :past_end_of_time => 5 + items.size
+    :max_overdue_out_of_range => 5
+    :known_before_began(position) => 6 + position
+    :past_end_of_time => 6 + items.size
   }
 }
 

@@ -23,6 +23,8 @@ pub data Plan {
   // How long after an item began its outcome may come. A test item with none by then is overdue,
   // and is left out. By default, a fold waits for every outcome.
   deadline: Duration? = none,
+  // The largest share of a test period's items that may be overdue, as a percentage from 0 to 100.
+  max_overdue: Int = 100,
 }
 
 // The times from `start` up to, but not including, `end`.
@@ -45,6 +47,7 @@ fn Plan.check(self) fails Problem {
   if @step <= 0s { fail :step_not_positive }
   if @gap < 0s { fail :gap_negative }
   if @deadline is some(wait) and wait < 0s { fail :deadline_negative }
+  if @max_overdue < 0 or @max_overdue > 100 { fail :max_overdue_out_of_range }
 }
 
 // The windows of a plan whose first training period begins at `start`. There's one for each test
@@ -101,6 +104,7 @@ pub spec fn Plan.is_valid(self) -> Bool {
     and @step > 0s
     and @gap >= 0s
     and (@deadline is not some(wait) or wait >= 0s)
+    and 0 <= @max_overdue <= 100
 }
 
 spec fn first_training_micros(plan: Plan) -> Int {

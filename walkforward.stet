@@ -13,6 +13,8 @@ pub data Split {
   too_small: List<Fold>,
   // Later data may still change these.
   incomplete: List<Fold>,
+  // These are complete, but more of their items are overdue than the plan allows.
+  too_many_overdue: List<Fold>,
 }
 
 // Makes all the folds at once. `as_of` says that `items` has everything that began before that
@@ -30,7 +32,7 @@ pub fn split(items: [Item], plan: Plan, as_of: Moment? = none) -> Split fails Pr
   }
 
   splitter = Splitter(items, plan, as_of)
-  var folds = Split { usable: [], too_small: [], incomplete: [] }
+  var folds = Split { usable: [], too_small: [], incomplete: [], too_many_overdue: [] }
   for number in 0..splitter.fold_count() {
     // The folds so far are right.
     invariant has_only_right_folds(folds, items, plan, as_of)
@@ -42,6 +44,7 @@ pub fn split(items: [Item], plan: Plan, as_of: Moment? = none) -> Split fails Pr
     match fold.status {
       :usable => folds.usable.push(fold)
       :too_small(_) => folds.too_small.push(fold)
+      :too_many_overdue => folds.too_many_overdue.push(fold)
       :test_period_open | :outcomes_pending => folds.incomplete.push(fold)
     }
   }
@@ -156,6 +159,7 @@ spec fn Split.has_number(self, number: Int) -> Bool {
   (any fold in @usable { fold.number == number })
     or (any fold in @too_small { fold.number == number })
     or (any fold in @incomplete { fold.number == number })
+    or (any fold in @too_many_overdue { fold.number == number })
 }
 
 spec fn are_folds_of(folds: [Fold], items: [Item], plan: Plan, as_of: Moment?) -> Bool {
@@ -168,7 +172,9 @@ spec fn has_only_right_folds(folds: Split, items: [Item], plan: Plan, as_of: Mom
   are_folds_of(folds.usable, items, plan, as_of)
     and are_folds_of(folds.too_small, items, plan, as_of)
     and are_folds_of(folds.incomplete, items, plan, as_of)
+    and are_folds_of(folds.too_many_overdue, items, plan, as_of)
     and (every fold in folds.usable { fold.status is :usable })
     and (every fold in folds.too_small { fold.status is :too_small(_) })
+    and (every fold in folds.too_many_overdue { fold.status is :too_many_overdue })
     and every fold in folds.incomplete { fold.status is :test_period_open | :outcomes_pending }
 }

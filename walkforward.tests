@@ -206,7 +206,7 @@ test "split sorts the folds into usable, too small and incomplete" {
 
 test "data that doesn't reach a test period gives no folds" {
   expect split(daily(each(0, 1, 12)), rolling)
-    == Split { usable: [], too_small: [], incomplete: [] }
+    == Split { usable: [], too_small: [], incomplete: [], too_many_overdue: [] }
 }
 
 test "a step may differ from the test length" {
@@ -225,7 +225,15 @@ test "with no gap, items that began at the boundary are all tested" {
 
 test "a refusal names the first thing that's wrong, until all of them are mended" {
   var items = [item(1, 1), item(5, 4), open_item(0), item(3, 2)]
-  var plan = Plan { training: :rolling(0s), test: 0s, step: 0s, gap: -1us, deadline: -1us }
+  var plan = Plan {
+    training: :rolling(0s),
+    test: 0s,
+    step: 0s,
+    gap: -1us,
+    deadline: -1us,
+    max_overdue: 101,
+  }
+
   expect split(items, plan, last_moment) fails :training_not_positive
   plan.training = :rolling(day)
   expect split(items, plan, last_moment) fails :test_not_positive
@@ -236,6 +244,8 @@ test "a refusal names the first thing that's wrong, until all of them are mended
   plan.gap = 0s
   expect split(items, plan, last_moment) fails :deadline_negative
   plan.deadline = 0s
+  expect split(items, plan, last_moment) fails :max_overdue_out_of_range
+  plan.max_overdue = 100
   expect split(items, plan, last_moment) fails :known_before_began(1)
   items[1].known = on(5)
   expect split(items, plan, last_moment) fails :known_before_began(3)
@@ -247,14 +257,15 @@ test "a refusal names the first thing that's wrong, until all of them are mended
 fn message(problem: Problem) -> Text { "{problem}" }
 
 test message {
-  :training_not_positive => "the training length has to be more than zero"
-  :test_not_positive     => "the test length has to be more than zero"
-  :step_not_positive     => "the step has to be more than zero"
-  :gap_negative          => "the safety gap can't be negative"
-  :deadline_negative     => "the deadline can't be negative"
-  :past_end_of_time      => "a test period could end after the last time that a Moment can hold"
-  :known_before_began(0) => "the outcome of item 0 is known before it began"
-  :known_before_began(7) => "the outcome of item 7 is known before it began"
+  :training_not_positive    => "the training length has to be more than zero"
+  :test_not_positive        => "the test length has to be more than zero"
+  :step_not_positive        => "the step has to be more than zero"
+  :gap_negative             => "the safety gap can't be negative"
+  :deadline_negative        => "the deadline can't be negative"
+  :max_overdue_out_of_range => "max_overdue has to be a percentage from 0 to 100"
+  :past_end_of_time         => "a test period could end after the last time that a Moment can hold"
+  :known_before_began(0)    => "the outcome of item 0 is known before it began"
+  :known_before_began(7)    => "the outcome of item 7 is known before it began"
 }
 
 test "later data leaves a complete fold as it was" {

@@ -59,7 +59,7 @@ fn main() {
     }
   }
 
-  for fold in folds.too_small + folds.incomplete {
+  for fold in folds.too_small + folds.too_many_overdue + folds.incomplete {
     Console.print("{title(fold)}: skipped, {fold.status}")
   }
 }

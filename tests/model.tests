@@ -8,6 +8,7 @@ type Hour = Int where -3 <= it <= 14
 type Wait = Int where 0 <= it <= 5
 type Length = Int where 1 <= it <= 4
 type Few = Int where 0 <= it <= 2
+type Percent = Int where 0 <= it <= 100
 
 data Row { began: Hour, wait: Wait? }
 
@@ -21,6 +22,7 @@ data Settings {
   min_training: Few,
   min_test: Few,
   deadline: Wait?,
+  max_overdue: Percent,
 }
 
 fn at(hour: Int) -> Moment { Moment.epoch() + 1h * hour }
@@ -39,6 +41,7 @@ fn Settings.plan(self) -> Plan {
     min_training: @min_training,
     min_test: @min_test,
     deadline: @deadline.map(hours => 1h * hours),
+    max_overdue: @max_overdue,
   }
 }
 
@@ -103,7 +106,9 @@ fn model_fold(
     test: max(0, settings.min_test - test.size),
   }
 
+  allowed = (test.size + overdue.size) * settings.max_overdue / 100
   var status = Status.usable
+  if overdue.size > allowed { status = :too_many_overdue }
   if shortage.training + shortage.test > 0 { status = :too_small(shortage) }
   if is_waiting { status = :outcomes_pending }
   if now < test_end { status = :test_period_open }
@@ -124,6 +129,7 @@ test "the folds are the model's" (rows: List<Row>, settings: Settings, as_of: Ho
     usable: expected.filter(fold => fold.status is :usable),
     too_small: expected.filter(fold => fold.status is :too_small(_)),
     incomplete: expected.filter(fold => fold.status is :test_period_open | :outcomes_pending),
+    too_many_overdue: expected.filter(fold => fold.status is :too_many_overdue),
   }
 
   splitter = Splitter(items, settings.plan(), now)
@@ -144,7 +150,7 @@ test "replaying history never changes a complete fold" (rows: List<Row>, setting
   for hour in -3..=21 {
     as_of: Moment? = if as_of_is_given { at(hour) } else { none }
     folds = walkforward.split(seen_before(items, hour), settings.plan(), as_of)
-    latest = folds.usable + folds.too_small
+    latest = folds.usable + folds.too_small + folds.too_many_overdue
     expect complete.all(fold => latest.has(fold))
     expect (latest + folds.incomplete).filter(fold => fold.is_complete()) == latest
     complete = latest
@@ -175,6 +181,7 @@ test "setting as_of back gives the complete folds of that date" (
     replayed = walkforward.split(items, settings.plan(), at(hour))
     expect replayed.usable == then.usable.map(fold => renumbered(fold, places))
     expect replayed.too_small == then.too_small.map(fold => renumbered(fold, places))
+    expect replayed.too_many_overdue == then.too_many_overdue.map(fold => renumbered(fold, places))
   }
 }
 
@@ -190,13 +197,17 @@ test "a complete fold keeps its items when the list has the newest first" (
     seen = seen_before(items, hour)
     folds = walkforward.split(seen, settings.plan(), as_of)
     from_end = List<Size>.filled_by(seen.size, position => seen.size - 1 - position)
-    latest = (folds.usable + folds.too_small).map(fold => renumbered(fold, from_end))
+    latest = (folds.usable + folds.too_small + folds.too_many_overdue).map(
+      fold => renumbered(fold, from_end)
+    )
     expect complete.all(fold => latest.has(fold))
     complete = latest
   }
 }
 
-test "any times and lengths give exact folds or a refusal" (items: List<Item>, plan: Plan) {
+test "any times and lengths give exact folds or a refusal" (items: List<Item>, drawn: Plan) {
+  // Few Ints are percentages, so each plan is tried with one that is, too.
+  plan = Plan { ..drawn, max_overdue: each(drawn.max_overdue, 100) }
   splitter = Splitter(items, plan) catch problem {
     expect match problem {
       :training_not_positive =>
@@ -205,6 +216,7 @@ test "any times and lengths give exact folds or a refusal" (items: List<Item>, p
       :step_not_positive => plan.step <= 0s
       :gap_negative => plan.gap < 0s
       :deadline_negative => plan.deadline is some(wait) and wait < 0s
+      :max_overdue_out_of_range => plan.max_overdue < 0 or plan.max_overdue > 100
       :past_end_of_time => items.any(item => item.began.micros() + plan.test.micros() > 1 << 59)
       :known_before_began(position) =>
         items[position].known is some(known) and known < items[position].began

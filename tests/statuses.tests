@@ -22,6 +22,7 @@ fn folds_of(items: [Item], asked: Plan, as_of: Moment?) -> List<Fold> {
     usable: folds.filter(fold => fold.status is :usable),
     too_small: folds.filter(fold => fold.status is :too_small(_)),
     incomplete: folds.filter(fold => fold.status is :test_period_open | :outcomes_pending),
+    too_many_overdue: folds.filter(fold => fold.status is :too_many_overdue),
   }
 
   folds
@@ -160,8 +161,48 @@ test "a deadline beyond the end of time never passes" {
 }
 
 test "a negative deadline is refused, even with no items" {
-  negative = Plan { ..plan, deadline: -1us }
+  negative = Plan { ..plan, deadline: -1us, max_overdue: each(100, 101) }
   expect walkforward.split([], negative, on(14)) fails :deadline_negative
   expect Splitter([], negative, on(14)) fails :deadline_negative
   expect walkforward.split([], Plan { ..negative, gap: -1us }, on(14)) fails :gap_negative
+}
+
+test "a fold with more than max_overdue percent overdue is complete, but isn't usable" {
+  items = quick_except(6, none)
+  expect folds_of(items, Plan { ..with_deadline, max_overdue: 50 }, on(14))[0].status == :usable
+
+  folds = folds_of(items, Plan { ..with_deadline, max_overdue: 49 }, on(14))
+  expect statuses(folds) == [:too_many_overdue, :usable, :usable, :usable, :test_period_open]
+  expect folds[0].is_complete()
+}
+
+test "the overdue share isn't rounded" {
+  items = quick_except(6, none)
+  three_days = Plan { ..with_deadline, test: 3 * day }
+  expect folds_of(items, Plan { ..three_days, max_overdue: 33 }, on(14))[0].status
+    == :too_many_overdue
+  expect folds_of(items, Plan { ..three_days, max_overdue: 34 }, on(14))[0].status == :usable
+}
+
+test "by default, all of a fold's items may be overdue" {
+  folds = folds_of(fortnight(), Plan { ..plan, deadline: 0s, min_test: 0 }, on(14))
+  expect test_side(folds[0]) == (:usable, [], [6, 7])
+}
+
+test "a fold that's also too small is reported as too small" {
+  strict = Plan { ..with_deadline, max_overdue: 49, min_test: 2 }
+  expect folds_of(quick_except(6, none), strict, on(14))[0].status == one_test_item_short
+}
+
+test "an incomplete fold lists its overdue items, and isn't judged for them" {
+  strict = Plan { ..with_deadline, test: 6 * day, max_overdue: 0 }
+  folds = folds_of(quick_except(6, none), strict, on(10))
+  expect test_side(folds[0]) == (:test_period_open, [7, 8, 9, 10, 11], [6])
+}
+
+test "max_overdue has to be from 0 to 100, and needs no deadline" {
+  outside = Plan { ..plan, max_overdue: each(-1, 101) }
+  expect walkforward.split([], outside, on(14)) fails :max_overdue_out_of_range
+  expect Splitter([], outside, on(14)) fails :max_overdue_out_of_range
+  expect folds_of([], Plan { ..plan, max_overdue: 0 }, on(14)).is_empty()
 }
