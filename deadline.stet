@@ -23,6 +23,10 @@ spec fn misses_deadline(item: Item, plan: Plan) -> Bool {
     and (item.known is not some(known) or known.micros() > deadline_micros(item, wait))
 }
 
+spec fn is_mature_by(time: Moment, item: Item, plan: Plan) -> Bool {
+  plan.deadline is not some(wait) or deadline_micros(item, wait) <= time.micros()
+}
+
 spec fn is_overdue_at(end: Moment, item: Item, plan: Plan) -> Bool {
   plan.deadline is some(wait)
     and misses_deadline(item, plan)

@@ -42,7 +42,7 @@ fn cut_fold(timeline: Timeline, schedule: Schedule, number: Int, as_of: Moment?)
 
   plan = schedule.plan
   window = schedule.window(number)
-  (training, purged) = timeline.divide_past(window)
+  (training, purged) = timeline.divide_past(window, plan)
   (test, overdue) = timeline.divide_test(window, plan, schedule.end)
   status: Status = if schedule.end < window.test.end {
     :test_period_open
@@ -110,10 +110,10 @@ spec fn is_overdue_set(
 }
 
 spec fn has_right_sets(fold: Fold, items: [Item], plan: Plan, end: Moment) -> Bool {
-  is_training_set(fold.training, fold.window, items)
+  is_training_set(fold.training, fold.window, items, plan)
     and is_test_set(fold.test, fold.window, items, plan, end)
     and is_overdue_set(fold.overdue, fold.window, items, plan, end)
-    and is_purged_set(fold.purged, fold.window, items)
+    and is_purged_set(fold.purged, fold.window, items, plan)
 }
 
 spec fn has_all_outcomes(

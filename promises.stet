@@ -44,29 +44,32 @@ pub proof fn splitter_never_leaks(items: [Item], plan: Plan, as_of: Moment?, num
 }
 
 // Purging everything would leak nothing and lose nothing. So this says that no good item is wasted:
-// one that's purged began within the gap, or had no outcome by the time that the gap began.
-spec fn wastes_no_item(fold: Fold, items: [Item], gap: Duration) -> Bool {
+// one that's purged began within the gap, or had no outcome by the time that the gap began. With
+// `mature_training`, it may instead have had a deadline after that time, or an outcome that was
+// late.
+spec fn wastes_no_item(fold: Fold, items: [Item], plan: Plan) -> Bool {
   every purged in fold.purged {
     items.get(purged.position) is some(item)
-      and (fold.window.test.start - item.began <= gap
+      and (fold.window.test.start - item.began <= plan.gap
         or item.known is not some(known)
-        or fold.window.test.start - known < gap)
+        or fold.window.test.start - known < plan.gap
+        or (plan.mature_training
+          and plan.deadline is some(wait)
+          and (fold.window.training.end - item.began < wait or known - item.began > wait)))
   }
 }
 
 pub proof fn split_wastes_no_item(items: [Item], plan: Plan, as_of: Moment?) {
   claim if split(items, plan, as_of) returns folds {
     every fold in folds.usable + folds.too_small + folds.incomplete {
-      wastes_no_item(fold, items, plan.gap)
+      wastes_no_item(fold, items, plan)
     }
   }
 }
 
 pub proof fn splitter_wastes_no_item(items: [Item], plan: Plan, as_of: Moment?, number: Int) {
   claim if Splitter(items, plan, as_of) returns splitter {
-    if 0 <= number < splitter.fold_count() {
-      wastes_no_item(splitter.fold(number), items, plan.gap)
-    }
+    if 0 <= number < splitter.fold_count() { wastes_no_item(splitter.fold(number), items, plan) }
   }
 }
 

@@ -11,6 +11,7 @@ pub type Problem =
   | gap_negative
   | deadline_negative
   | max_overdue_out_of_range
+  | deadline_missing
   | past_end_of_time
   | known_before_began(Size)  // The item's position in the list.
 
@@ -23,6 +24,7 @@ Problem is Shown {
       :gap_negative => "the safety gap can't be negative"
       :deadline_negative => "the deadline can't be negative"
       :max_overdue_out_of_range => "max_overdue has to be a percentage from 0 to 100"
+      :deadline_missing => "mature_training needs a deadline"
       :past_end_of_time => "a test period could end after the last time that a Moment can hold"
       :known_before_began(position) => "the outcome of item {position} is known before it began"
     }
@@ -40,6 +42,7 @@ spec fn has_problem(problem: Problem, items: [Item], plan: Plan, as_of: Moment?)
     :gap_negative => plan.gap < 0s
     :deadline_negative => plan.deadline is some(wait) and wait < 0s
     :max_overdue_out_of_range => not (0 <= plan.max_overdue <= 100)
+    :deadline_missing => plan.mature_training and plan.deadline is none
     :past_end_of_time => start_of(items, plan) is not none
       and end_of(items, as_of) is some(end)
       and not ends_in_time(plan, end)
@@ -56,8 +59,9 @@ spec fn rank(problem: Problem, items: [Item]) -> Int {
     :gap_negative => 3
     :deadline_negative => 4
     :max_overdue_out_of_range => 5
-    :known_before_began(position) => 6 + position
-    :past_end_of_time => 6 + items.size
+    :deadline_missing => 6
+    :known_before_began(position) => 7 + position
+    :past_end_of_time => 7 + items.size
   }
 }
 

@@ -25,6 +25,9 @@ pub data Plan {
   deadline: Duration? = none,
   // The largest share of a test period's items that may be overdue, as a percentage from 0 to 100.
   max_overdue: Int = 100,
+  // Trains only on the kind of item that's scored: one whose whole deadline had run, and whose
+  // outcome was on time.
+  mature_training: Bool = false,
 }
 
 // The times from `start` up to, but not including, `end`.
@@ -48,6 +51,7 @@ fn Plan.check(self) fails Problem {
   if @gap < 0s { fail :gap_negative }
   if @deadline is some(wait) and wait < 0s { fail :deadline_negative }
   if @max_overdue < 0 or @max_overdue > 100 { fail :max_overdue_out_of_range }
+  if @mature_training and @deadline is none { fail :deadline_missing }
 }
 
 // The windows of a plan whose first training period begins at `start`. There's one for each test
@@ -105,6 +109,7 @@ pub spec fn Plan.is_valid(self) -> Bool {
     and @gap >= 0s
     and (@deadline is not some(wait) or wait >= 0s)
     and 0 <= @max_overdue <= 100
+    and (not @mature_training or @deadline is not none)
 }
 
 spec fn first_training_micros(plan: Plan) -> Int {

@@ -73,7 +73,7 @@ test "an outcome that's known before its item began is refused" {
 const first_window = Window { training: period(0, 10), test: period(12, 17) }
 
 fn reason_for(began: Moment, known: Moment?) -> Reason? {
-  first_window.reason_to_purge(Item { began, known })
+  first_window.reason_to_purge(Item { began, known }, rolling)
 }
 
 test "an outcome has to be known one gap before the test period" {
@@ -92,7 +92,7 @@ test "an item that began in the gap is purged, whenever its outcome came" {
 
 test "only items from the training period and the gap are trained on or purged" {
   items = [item(11, 11), item(9, 9), item(-1, 99), item(2, 14), item(0, 1), item(12, 12)]
-  (training, purged) = Timeline(items).divide_past(first_window)
+  (training, purged) = Timeline(items).divide_past(first_window, rolling)
   expect training == [4, 1]
   expect purged == [
     Purged { position: 3, reason: :unknown_at_test_start },
@@ -232,6 +232,7 @@ test "a refusal names the first thing that's wrong, until all of them are mended
     gap: -1us,
     deadline: -1us,
     max_overdue: 101,
+    mature_training: true,
   }
 
   expect split(items, plan, last_moment) fails :training_not_positive
@@ -243,9 +244,11 @@ test "a refusal names the first thing that's wrong, until all of them are mended
   expect split(items, plan, last_moment) fails :gap_negative
   plan.gap = 0s
   expect split(items, plan, last_moment) fails :deadline_negative
-  plan.deadline = 0s
+  plan.deadline = none
   expect split(items, plan, last_moment) fails :max_overdue_out_of_range
   plan.max_overdue = 100
+  expect split(items, plan, last_moment) fails :deadline_missing
+  plan.deadline = 0s
   expect split(items, plan, last_moment) fails :known_before_began(1)
   items[1].known = on(5)
   expect split(items, plan, last_moment) fails :known_before_began(3)
@@ -263,6 +266,7 @@ test message {
   :gap_negative             => "the safety gap can't be negative"
   :deadline_negative        => "the deadline can't be negative"
   :max_overdue_out_of_range => "max_overdue has to be a percentage from 0 to 100"
+  :deadline_missing         => "mature_training needs a deadline"
   :past_end_of_time         => "a test period could end after the last time that a Moment can hold"
   :known_before_began(0)    => "the outcome of item 0 is known before it began"
   :known_before_began(7)    => "the outcome of item 7 is known before it began"

@@ -23,6 +23,8 @@ data Settings {
   min_test: Few,
   deadline: Wait?,
   max_overdue: Percent,
+  // It's only turned on if there's a deadline, since it would be refused.
+  wants_mature: Bool,
 }
 
 fn at(hour: Int) -> Moment { Moment.epoch() + 1h * hour }
@@ -42,6 +44,7 @@ fn Settings.plan(self) -> Plan {
     min_test: @min_test,
     deadline: @deadline.map(hours => 1h * hours),
     max_overdue: @max_overdue,
+    mature_training: @wants_mature and @deadline is not none,
   }
 }
 
@@ -92,7 +95,13 @@ fn model_fold(
       } else if hour >= until {
         purged.push(Purged { position, reason: :began_in_gap })
       } else if row.wait is some(wait) and hour + wait + settings.gap <= test_start {
-        training.push(position)
+        if settings.wants_mature and settings.deadline is some(limit) and hour + limit > until {
+          purged.push(Purged { position, reason: :not_mature })
+        } else if settings.wants_mature and is_late {
+          purged.push(Purged { position, reason: :missed_deadline })
+        } else {
+          training.push(position)
+        }
       } else if row.wait is some(wait) and hour + wait <= test_start {
         purged.push(Purged { position, reason: :known_in_gap })
       } else {
@@ -206,8 +215,11 @@ test "a complete fold keeps its items when the list has the newest first" (
 }
 
 test "any times and lengths give exact folds or a refusal" (items: List<Item>, drawn: Plan) {
-  // Few Ints are percentages, so each plan is tried with one that is, too.
-  plan = Plan { ..drawn, max_overdue: each(drawn.max_overdue, 100) }
+  // Most plans are refused for their settings about deadlines, so each is also tried with good
+  // ones.
+  deadline = drawn.deadline.map(wait => wait.abs())
+  mature_training = drawn.mature_training and deadline is not none
+  plan = each(drawn, Plan { ..drawn, deadline, max_overdue: 100, mature_training })
   splitter = Splitter(items, plan) catch problem {
     expect match problem {
       :training_not_positive =>
@@ -217,6 +229,7 @@ test "any times and lengths give exact folds or a refusal" (items: List<Item>, d
       :gap_negative => plan.gap < 0s
       :deadline_negative => plan.deadline is some(wait) and wait < 0s
       :max_overdue_out_of_range => plan.max_overdue < 0 or plan.max_overdue > 100
+      :deadline_missing => plan.mature_training and plan.deadline is none
       :past_end_of_time => items.any(item => item.began.micros() + plan.test.micros() > 1 << 59)
       :known_before_began(position) =>
         items[position].known is some(known) and known < items[position].began

@@ -201,8 +201,45 @@ test "an incomplete fold lists its overdue items, and isn't judged for them" {
 }
 
 test "max_overdue has to be from 0 to 100, and needs no deadline" {
-  outside = Plan { ..plan, max_overdue: each(-1, 101) }
+  outside = Plan { ..plan, max_overdue: each(-1, 101), mature_training: each(false, true) }
   expect walkforward.split([], outside, on(14)) fails :max_overdue_out_of_range
   expect Splitter([], outside, on(14)) fails :max_overdue_out_of_range
   expect folds_of([], Plan { ..plan, max_overdue: 0 }, on(14)).is_empty()
+}
+
+test "mature_training purges the items that are too recent, and those that were late" {
+  var items = quick_except(1, on(5))
+  items[4].known = on(6)
+  purged_anyway = [
+    Purged { position: 4, reason: :known_in_gap },
+    Purged { position: 5, reason: :began_in_gap },
+  ]
+
+  fold = folds_of(items, with_deadline, on(14))[0]
+  expect fold.training == [0, 1, 2, 3] and fold.purged == purged_anyway
+
+  mature = Plan { ..with_deadline, mature_training: true }
+  matured = folds_of(items, mature, on(14))[0]
+  expect matured.training == [0, 2]
+  expect matured.purged == [
+    Purged { position: 1, reason: :missed_deadline },
+    Purged { position: 3, reason: :not_mature },
+    purged_anyway[0],
+    purged_anyway[1],
+  ]
+
+  expect folds_of(items, Plan { ..mature, min_training: 3 }, on(14))[0].status
+    == :too_small(Shortage { training: 1, test: 0 })
+}
+
+test "no item is mature if its deadline is beyond the end of time" {
+  folds = folds_of(fortnight(), Plan { ..plan, deadline: longest, mature_training: true }, on(14))
+  expect folds[0].training.is_empty()
+  expect folds[0].purged[..3] == List.filled_by(3, n => Purged { position: n, reason: :not_mature })
+}
+
+test "mature_training needs a deadline, even with no items" {
+  mature = Plan { ..plan, max_overdue: 100, mature_training: true }
+  expect walkforward.split([], mature, on(14)) fails :deadline_missing
+  expect Splitter([], mature, on(14)) fails :deadline_missing
 }
