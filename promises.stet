@@ -4,6 +4,8 @@
 
 part of walkforward
 
+spec fn Split.listed(self) -> [Fold] { @usable + @too_small + @too_many_overdue + @incomplete }
+
 // No training item's outcome becomes known later than the safety gap before its test period. So
 // it's also known at least that long before any test item began.
 spec fn has_no_leak(fold: Fold, items: [Item], gap: Duration) -> Bool {
@@ -28,7 +30,7 @@ spec fn splits_no_tie(fold: Fold, items: [Item]) -> Bool {
 
 pub proof fn split_never_leaks(items: [Item], plan: Plan, as_of: Moment?) {
   claim if split(items, plan, as_of) returns folds {
-    every fold in folds.usable + folds.too_small + folds.incomplete {
+    every fold in folds.listed() {
       has_no_leak(fold, items, plan.gap) and splits_no_tie(fold, items)
     }
   }
@@ -61,9 +63,7 @@ spec fn wastes_no_item(fold: Fold, items: [Item], plan: Plan) -> Bool {
 
 pub proof fn split_wastes_no_item(items: [Item], plan: Plan, as_of: Moment?) {
   claim if split(items, plan, as_of) returns folds {
-    every fold in folds.usable + folds.too_small + folds.incomplete {
-      wastes_no_item(fold, items, plan)
-    }
+    every fold in folds.listed() { wastes_no_item(fold, items, plan) }
   }
 }
 
@@ -117,13 +117,11 @@ spec fn loses_no_item(fold: Fold, items: [Item]) -> Bool {
 
 pub proof fn split_loses_no_item(items: [Item], plan: Plan, as_of: Moment?) {
   claim if split(items, plan, as_of) returns folds {
-    every fold in folds.usable + folds.too_small + folds.incomplete { loses_no_item(fold, items) }
+    every fold in folds.listed() { loses_no_item(fold, items) }
   }
 
   if split(items, plan, as_of) returns folds and end_of(items, as_of) is some(end) {
-    prove every fold in folds.usable + folds.too_small + folds.incomplete {
-      loses_no_item(fold, items)
-    } by {
+    prove every fold in folds.listed() { loses_no_item(fold, items) } by {
       right_sets_lose_no_item(fold, items, plan, end)
     }
   }
@@ -132,6 +130,12 @@ pub proof fn split_loses_no_item(items: [Item], plan: Plan, as_of: Moment?) {
 pub proof fn splitter_loses_no_item(items: [Item], plan: Plan, as_of: Moment?, number: Int) {
   claim if Splitter(items, plan, as_of) returns splitter {
     if 0 <= number < splitter.fold_count() { loses_no_item(splitter.fold(number), items) }
+  }
+
+  if Splitter(items, plan, as_of) returns splitter and end_of(items, as_of) is some(end) {
+    if 0 <= number < splitter.fold_count() {
+      right_sets_lose_no_item(splitter.fold(number), items, plan, end)
+    }
   }
 }
 
@@ -212,22 +216,33 @@ pub proof fn split_keeps_complete_folds(
     (every fold in first.usable {
       second.usable.has(fold) or (as_of is none and is_replay(fold, before, later))
     })
-      and every fold in first.too_small {
+      and (every fold in first.too_small {
         second.too_small.has(fold) or (as_of is none and is_replay(fold, before, later))
+      })
+      and every fold in first.too_many_overdue {
+        second.too_many_overdue.has(fold) or (as_of is none and is_replay(fold, before, later))
       }
   }
 
-  if split(before, plan, as_of) returns first and split(after, plan, later) returns second {
+  if split(before, plan, as_of) returns first
+      and split(after, plan, later) returns second
+      and end_of(before, as_of) is some(reached) {
     prove every fold in first.usable {
       second.usable.has(fold) or is_replay(fold, before, later)
     } by {
-      complete_fold_is_kept(fold, second, before, as_of, after, later, plan)
+      complete_fold_is_kept(fold, second, before, as_of, after, later, plan, reached)
     }
 
     prove every fold in first.too_small {
       second.too_small.has(fold) or is_replay(fold, before, later)
     } by {
-      complete_fold_is_kept(fold, second, before, as_of, after, later, plan)
+      complete_fold_is_kept(fold, second, before, as_of, after, later, plan, reached)
+    }
+
+    prove every fold in first.too_many_overdue {
+      second.too_many_overdue.has(fold) or is_replay(fold, before, later)
+    } by {
+      complete_fold_is_kept(fold, second, before, as_of, after, later, plan, reached)
     }
   }
 }
@@ -251,11 +266,22 @@ pub proof fn splitter_keeps_complete_folds(
     }
   }
 
-  splitter_keeps_earlier_folds(before, as_of, after, later, plan, number)
+  if end_of(before, as_of) is some(reached) {
+    splitter_keeps_earlier_folds(before, as_of, after, later, plan, number, reached)
+  }
 }
 
-// Records may arrive out of order. A complete fold is still kept if all that's new comes after its
-// own test period, however far the data had reached.
+// By `time`, the fold's test period is over, and the deadlines of its overdue items have passed.
+spec fn comes_after(time: Moment, fold: Fold, items: [Item], plan: Plan) -> Bool {
+  time >= fold.window.test.end and every position in fold.overdue {
+    if items.get(position) is some(item) and plan.deadline is some(wait) {
+      time - item.began > wait
+    }
+  }
+}
+
+// Records may arrive out of order. A complete fold is still kept if all that's new comes after that
+// fold, however far the data had reached.
 pub proof fn split_keeps_earlier_folds(
   before: [Item],
   as_of: Moment?,
@@ -263,17 +289,19 @@ pub proof fn split_keeps_earlier_folds(
   later: Moment?,
   plan: Plan,
   fold: Fold,
+  time: Moment,
 ) {
-  require is_later_call(before, as_of, after, later, fold.window.test.end)
+  require comes_after(time, fold, before, plan), is_later_call(before, as_of, after, later, time)
   require not is_replay(fold, before, later)
   claim if split(before, plan, as_of) returns first and split(after, plan, later) returns second {
     (if first.usable.has(fold) { second.usable.has(fold) })
-      and if first.too_small.has(fold) { second.too_small.has(fold) }
+      and (if first.too_small.has(fold) { second.too_small.has(fold) })
+      and if first.too_many_overdue.has(fold) { second.too_many_overdue.has(fold) }
   }
 
   if split(before, plan, as_of) returns first and split(after, plan, later) returns second {
-    if first.usable.has(fold) or first.too_small.has(fold) {
-      complete_fold_is_kept(fold, second, before, as_of, after, later, plan)
+    if first.usable.has(fold) or first.too_small.has(fold) or first.too_many_overdue.has(fold) {
+      complete_fold_is_kept(fold, second, before, as_of, after, later, plan, time)
     }
   }
 }
@@ -285,12 +313,14 @@ pub proof fn splitter_keeps_earlier_folds(
   later: Moment?,
   plan: Plan,
   number: Int,
+  time: Moment,
 ) {
   claim if Splitter(before, plan, as_of) returns first
       and Splitter(after, plan, later) returns second {
     if 0 <= number < first.fold_count()
         and first.fold(number).is_complete()
-        and is_later_call(before, as_of, after, later, first.fold(number).window.test.end) {
+        and comes_after(time, first.fold(number), before, plan)
+        and is_later_call(before, as_of, after, later, time) {
       number < second.fold_count()
         and (second.fold(number) == first.fold(number)
           or is_replay(first.fold(number), before, later))
@@ -300,9 +330,11 @@ pub proof fn splitter_keeps_earlier_folds(
   if Splitter(before, plan, as_of) returns first and Splitter(after, plan, later) returns second {
     if 0 <= number < first.fold_count() {
       fold = first.fold(number)
-      if fold.is_complete() and is_later_call(before, as_of, after, later, fold.window.test.end) {
-        layout_is_kept(fold, before, as_of, after, later, plan)
-        complete_fold_is_fixed(fold, second.fold(number), before, as_of, after, later, plan)
+      if fold.is_complete()
+          and comes_after(time, fold, before, plan)
+          and is_later_call(before, as_of, after, later, time) {
+        layout_is_kept(fold, before, as_of, after, later, plan, time)
+        complete_fold_is_fixed(fold, second.fold(number), before, as_of, after, later, plan, time)
       }
     }
   }
@@ -316,29 +348,38 @@ proof fn complete_fold_is_kept(
   after: [Item],
   later: Moment?,
   plan: Plan,
+  time: Moment,
 ) {
-  require plan.is_valid(), is_later_call(before, as_of, after, later, fold.window.test.end)
+  require plan.is_valid(), comes_after(time, fold, before, plan)
+  require is_later_call(before, as_of, after, later, time)
   require is_laid_out(fold.number, before, plan, as_of),
     is_fold_of(fold, before, plan, as_of),
     fold.is_complete()
   require has_only_right_folds(second, after, plan, later)
   require second.has_number(fold.number) == is_laid_out(fold.number, after, plan, later)
-  claim is_replay(fold, before, later)
-    or if fold.status is :usable { second.usable.has(fold) } else { second.too_small.has(fold) }
+  claim is_replay(fold, before, later) or match fold.status {
+    :usable => second.usable.has(fold)
+    :too_small(_) => second.too_small.has(fold)
+    else => second.too_many_overdue.has(fold)
+  }
 
-  // The second call has a fold with this number, in one of its three lists.
-  layout_is_kept(fold, before, as_of, after, later, plan)
+  // The second call has a fold with this number, in one of its four lists.
+  layout_is_kept(fold, before, as_of, after, later, plan, time)
   if second.usable.first_where(again => again.number == fold.number) is some(again) {
-    complete_fold_is_fixed(fold, again, before, as_of, after, later, plan)
+    complete_fold_is_fixed(fold, again, before, as_of, after, later, plan, time)
   }
 
   if second.too_small.first_where(again => again.number == fold.number) is some(again) {
-    complete_fold_is_fixed(fold, again, before, as_of, after, later, plan)
+    complete_fold_is_fixed(fold, again, before, as_of, after, later, plan, time)
+  }
+
+  if second.too_many_overdue.first_where(again => again.number == fold.number) is some(again) {
+    complete_fold_is_fixed(fold, again, before, as_of, after, later, plan, time)
   }
 
   // It can't be among the incomplete folds, since it would have the same status there.
   if second.incomplete.first_where(again => again.number == fold.number) is some(again) {
-    complete_fold_is_fixed(fold, again, before, as_of, after, later, plan)
+    complete_fold_is_fixed(fold, again, before, as_of, after, later, plan, time)
   }
 }
 
@@ -350,13 +391,15 @@ proof fn layout_is_kept(
   after: [Item],
   later: Moment?,
   plan: Plan,
+  time: Moment,
 ) {
-  require plan.is_valid(), is_later_call(before, as_of, after, later, fold.window.test.end)
+  require plan.is_valid(), comes_after(time, fold, before, plan)
+  require is_later_call(before, as_of, after, later, time)
   require is_laid_out(fold.number, before, plan, as_of),
     is_fold_of(fold, before, plan, as_of),
     fold.is_complete()
   claim start_of(after, plan) == start_of(before, plan)
-  claim end_of(after, later) is some(now) and now >= fold.window.test.end
+  claim end_of(after, later) is some(now) and comes_after(now, fold, before, plan)
   claim is_laid_out(fold.number, after, plan, later)
 }
 
@@ -368,8 +411,10 @@ proof fn complete_fold_is_fixed(
   after: [Item],
   later: Moment?,
   plan: Plan,
+  time: Moment,
 ) {
-  require plan.is_valid(), is_later_call(before, as_of, after, later, fold.window.test.end)
+  require plan.is_valid(), comes_after(time, fold, before, plan)
+  require is_later_call(before, as_of, after, later, time)
   require is_laid_out(fold.number, before, plan, as_of),
     is_fold_of(fold, before, plan, as_of),
     fold.is_complete()
@@ -377,10 +422,10 @@ proof fn complete_fold_is_fixed(
   claim again == fold or is_replay(fold, before, later)
 
   // The window stays where it was, and all that's new comes after it.
-  prove again.window == fold.window and adds_only_later_data(before, after, fold.window.test.end)
+  prove again.window == fold.window and adds_only_later_data(before, after, time)
 
   if end_of(before, as_of) is some(end) and end_of(after, later) is some(now) {
-    sets_are_fixed(fold, again, before, end, after, now, plan)
+    sets_are_fixed(fold, again, before, end, after, now, plan, time)
   }
 }
 
@@ -392,17 +437,22 @@ proof fn sets_are_fixed(
   after: [Item],
   now: Moment,
   plan: Plan,
+  time: Moment,
 ) {
   require again.window == fold.window
   require fold.window.training.end <= fold.window.test.start < fold.window.test.end
-  require adds_only_later_data(before, after, fold.window.test.end)
+  require adds_only_later_data(before, after, time)
+  require comes_after(time, fold, before, plan), comes_after(now, fold, before, plan)
+  require has_all_outcomes(fold.window, before, plan, end, none)
   require has_right_sets(fold, before, plan, end), has_right_sets(again, after, plan, now)
   claim again.training == fold.training
   claim again.test == fold.test
+  claim again.overdue == fold.overdue
   claim again.purged == fold.purged
 
   one_order(fold.training, again.training, before, after)
   one_order(fold.test, again.test, before, after)
+  one_order(fold.overdue, again.overdue, before, after)
   one_order(positions_of(fold.purged), positions_of(again.purged), before, after)
 }
 

@@ -58,6 +58,7 @@ pub proof fn split_replays_history(
   claim if split(items, plan, date) returns replayed and split(then, plan, date) returns original {
     are_same_folds(replayed.usable, original.usable, places)
       and are_same_folds(replayed.too_small, original.too_small, places)
+      and are_same_folds(replayed.too_many_overdue, original.too_many_overdue, places)
   }
 
   if split(items, plan, date) returns replayed and split(then, plan, date) returns original {
@@ -126,15 +127,16 @@ proof fn splits_are_replayed(
   require every number: Int { replayed.has_number(number) == original.has_number(number) }
   claim are_same_folds(replayed.usable, original.usable, places)
   claim are_same_folds(replayed.too_small, original.too_small, places)
+  claim are_same_folds(replayed.too_many_overdue, original.too_many_overdue, places)
 
   // Each complete fold has a twin with its number, whose status puts it in the same list.
-  prove every fold in replayed.usable + replayed.too_small {
+  prove every fold in replayed.usable + replayed.too_small + replayed.too_many_overdue {
     is_same_fold(fold, original.numbered(fold.number), places)
   } by {
     fold_is_replayed(fold, original.numbered(fold.number), items, plan, date, then, places)
   }
 
-  prove every earlier in original.usable + original.too_small {
+  prove every earlier in original.usable + original.too_small + original.too_many_overdue {
     is_same_fold(replayed.numbered(earlier.number), earlier, places)
   } by {
     fold_is_replayed(replayed.numbered(earlier.number), earlier, items, plan, date, then, places)
@@ -144,10 +146,14 @@ proof fn splits_are_replayed(
 spec fn Split.numbered(self, number: Int) -> Fold {
   require @has_number(number)
   claim result.number == number
-  claim @usable.has(result) or @too_small.has(result) or @incomplete.has(result)
+  claim @usable.has(result)
+    or @too_small.has(result)
+    or @too_many_overdue.has(result)
+    or @incomplete.has(result)
 
   @usable.first_where(fold => fold.number == number)
     else @too_small.first_where(fold => fold.number == number)
+    else @too_many_overdue.first_where(fold => fold.number == number)
     else @incomplete.first_where(fold => fold.number == number)
     else never
 }

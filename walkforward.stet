@@ -41,6 +41,7 @@ pub fn split(items: [Item], plan: Plan, as_of: Moment? = none) -> Split fails Pr
     invariant every other: Int { folds.has_number(other) == (0 <= other < number) }
 
     fold = splitter.fold(number)
+    prove is_fold_of(fold, items, plan, as_of)
     match fold.status {
       :usable => folds.usable.push(fold)
       :too_small(_) => folds.too_small.push(fold)
@@ -148,6 +149,7 @@ spec fn is_laid_out(number: Int, items: [Item], plan: Plan, as_of: Moment?) -> B
 }
 
 spec fn is_fold_of(fold: Fold, items: [Item], plan: Plan, as_of: Moment?) -> Bool {
+  opaque
   start_of(items, plan) is some(start)
     and end_of(items, as_of) is some(end)
     and is_window(fold.window, plan, start, fold.number)
