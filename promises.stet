@@ -73,11 +73,12 @@ pub proof fn splitter_wastes_no_item(items: [Item], plan: Plan, as_of: Moment?, 
   }
 }
 
-// A caller can fit and score a forecast on it: it has enough items, and each of them has an
-// outcome, which had come by `as_of` if that's given.
+// A caller can fit and score a forecast on it: it has enough items, few enough were left out, and
+// each has an outcome, which had come by `as_of` if that's given.
 spec fn can_be_scored(fold: Fold, items: [Item], plan: Plan, as_of: Moment?) -> Bool {
   fold.training.size >= plan.min_training
     and fold.test.size >= plan.min_test
+    and fold.overdue.size * (100 - plan.max_overdue) <= fold.test.size * plan.max_overdue
     and every position in fold.training + fold.test {
       items.get(position) is some(item)
         and item.known is some(known)
@@ -100,6 +101,90 @@ pub proof fn splitter_offers_only_scorable_folds(
   claim if Splitter(items, plan, as_of) returns splitter {
     if 0 <= number < splitter.fold_count() and splitter.fold(number).status is :usable {
       can_be_scored(splitter.fold(number), items, plan, as_of)
+    }
+  }
+}
+
+spec fn settled_within(wait: Duration, position: Size, items: [Item]) -> Bool {
+  items.get(position) is some(item) and item.known is some(known) and known - item.began <= wait
+}
+
+// Nobody waits for a fold longer than the deadline. It then scores no late item, and it never gives
+// up on one whose outcome was on time, or still could be. `end` is the time that the data reaches.
+spec fn keeps_deadline(fold: Fold, items: [Item], plan: Plan, end: Moment) -> Bool {
+  wait = plan.deadline else return fold.overdue.is_empty()
+  (if fold.status is :test_period_open | :outcomes_pending {
+    end - fold.window.test.end < wait
+  } else {
+    every position in fold.test { settled_within(wait, position, items) }
+  })
+    and every position in fold.overdue {
+      items.get(position) is some(item)
+        and end - item.began > wait
+        and not settled_within(wait, position, items)
+    }
+}
+
+pub proof fn split_keeps_deadline(items: [Item], plan: Plan, as_of: Moment?) {
+  claim if split(items, plan, as_of) returns folds {
+    every fold in folds.listed() {
+      end_of(items, as_of) is some(end) and keeps_deadline(fold, items, plan, end)
+    }
+  }
+
+  if split(items, plan, as_of) returns folds and end_of(items, as_of) is some(end) {
+    prove every fold in folds.listed() { keeps_deadline(fold, items, plan, end) } by {
+      right_fold_keeps_deadline(fold, items, plan, end, as_of)
+    }
+  }
+}
+
+pub proof fn splitter_keeps_deadline(items: [Item], plan: Plan, as_of: Moment?, number: Int) {
+  claim if Splitter(items, plan, as_of) returns splitter {
+    if 0 <= number < splitter.fold_count() {
+      end_of(items, as_of) is some(end) and keeps_deadline(splitter.fold(number), items, plan, end)
+    }
+  }
+}
+
+proof fn right_fold_keeps_deadline(
+  fold: Fold,
+  items: [Item],
+  plan: Plan,
+  end: Moment,
+  as_of: Moment?,
+) {
+  require plan.is_valid(), end_of(items, as_of) == end, is_fold_of(fold, items, plan, as_of)
+  claim keeps_deadline(fold, items, plan, end)
+}
+
+// A forecast is fitted on the kind of item that it's scored on: each had the whole wait in which to
+// settle, and did.
+spec fn trains_on_mature_items(fold: Fold, items: [Item], plan: Plan) -> Bool {
+  plan.deadline is some(wait) and every position in fold.training {
+    items.get(position) is some(item)
+      and fold.window.training.end - item.began >= wait
+      and settled_within(wait, position, items)
+  }
+}
+
+pub proof fn split_trains_on_mature_items(items: [Item], plan: Plan, as_of: Moment?) {
+  require plan.mature_training
+  claim if split(items, plan, as_of) returns folds {
+    every fold in folds.listed() { trains_on_mature_items(fold, items, plan) }
+  }
+}
+
+pub proof fn splitter_trains_on_mature_items(
+  items: [Item],
+  plan: Plan,
+  as_of: Moment?,
+  number: Int,
+) {
+  require plan.mature_training
+  claim if Splitter(items, plan, as_of) returns splitter {
+    if 0 <= number < splitter.fold_count() {
+      trains_on_mature_items(splitter.fold(number), items, plan)
     }
   }
 }
@@ -157,10 +242,29 @@ pub proof fn any_values_make_a_plan(
   start: Moment?,
   min_training: Size,
   min_test: Size,
+  deadline: Duration?,
+  max_overdue: Int,
+  mature_training: Bool,
 ) {
   claim every training in [Training.rolling(length), Training.expanding(length)] {
-    Plan { training, test, step, gap, start, min_training, min_test }.is_valid()
-      == (length > 0s and test > 0s and step > 0s and gap >= 0s)
+    Plan {
+      training,
+      test,
+      step,
+      gap,
+      start,
+      min_training,
+      min_test,
+      deadline,
+      max_overdue,
+      mature_training,
+    }.is_valid()
+      == (length > 0s
+        and test > 0s
+        and step > 0s
+        and gap >= 0s
+        and 0 <= max_overdue <= 100
+        and if deadline is some(wait) { wait >= 0s } else { not mature_training })
   }
 }
 
