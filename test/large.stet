@@ -54,4 +54,19 @@ fn split_a_million() {
   if replayed.usable.size != 49_490 or replayed.incomplete.size != 501 {
     panic("a replayed fold has the wrong status")
   }
+
+  // With a deadline, those 499 are complete, and each has one of its ten items overdue.
+  strict = Plan { ..rolling, deadline: 15m, max_overdue: 9, mature_training: true }
+  settled = walkforward.split(items, strict, as_of: Moment.epoch() + 500_000m)
+  if (settled.usable.size, settled.too_many_overdue.size, settled.incomplete.size)
+      != (49_490, 499, 2) {
+    panic("a fold with a deadline has the wrong status")
+  }
+
+  // The last five of the 86 items that they trained on before aren't mature.
+  if settled.too_many_overdue.any(
+    fold => (fold.training.size, fold.test.size, fold.overdue.size) != (81, 9, 1)
+  ) {
+    panic("a fold with a deadline has the wrong items")
+  }
 }
