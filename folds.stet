@@ -64,8 +64,21 @@ fn Timeline.divide_test(self, window: Window, plan: Plan, end: Moment) -> (List<
   claim is_overdue_set(result.1, window, @items, plan, end)
 
   begun = @within(window.test)
-  test = begun.filter(position => not @items[position].is_overdue(plan.deadline, end))
-  overdue = begun.filter(position => @items[position].is_overdue(plan.deadline, end))
+  if plan.deadline is none { return (begun, []) }
+
+  var test = List<Size>(), overdue = List<Size>()
+  test.reserve(begun.size)
+  for at, position in begun {
+    invariant test == begun[..at].filter(done => not is_overdue_at(end, @items[done], plan))
+    invariant overdue == begun[..at].filter(done => is_overdue_at(end, @items[done], plan))
+
+    if @items[position].is_overdue(plan.deadline, end) {
+      overdue.push(position)
+    } else {
+      test.push(position)
+    }
+  }
+
   (test, overdue)
 }
 
