@@ -57,34 +57,83 @@ A fold gives positions in your list, in the order that the items began. Your lis
 | `gap` | The safety gap between the training and test periods. It may be `0s`. |
 | `start` | When the first training period starts. By default, when the earliest item began. |
 | `min_training`, `min_test` | How many items a fold needs, after purging. Both are 1 by default. |
+| `deadline` | How long after an item began you'll wait for its outcome. It may be `0s`. By default there's none. |
+| `max_overdue` | The largest whole percentage of a test period's items that may be overdue. It's 100 by default. |
+| `mature_training` | Whether to train only on items whose deadlines had come, and were met. It's off by default, and needs a `deadline`. |
 
 An item belongs to the period in which it began. A period includes its start and not its end.
 
 ### What comes back
 | List | A fold's `status` | Meaning |
 |-|-|-|
-| `usable` | `:usable` | It's complete and large enough. |
+| `usable` | `:usable` | It's complete, large enough and within `max_overdue`. |
 | `too_small` | `:too_small(shortage)` | It's complete, and `shortage` says how many items each set lacks. |
+| `too_many_overdue` | `:too_many_overdue` | It's complete and large enough, but more than `max_overdue` percent of the items that began in its test period are overdue. |
 | `incomplete` | `:test_period_open` | The data doesn't reach the end of its test period. |
-| `incomplete` | `:outcomes_pending` | Its test period is over, but one of its test items has no outcome, or has one dated after `as_of`. |
+| `incomplete` | `:outcomes_pending` | Its test period is over, but one of its test items has no outcome, or has one dated after `as_of` or after its deadline. |
 
 | Why an item was purged | Meaning |
 |-|-|
 | `:began_in_gap` | It began between the training and test periods. |
 | `:unknown_at_test_start` | Its outcome still wasn't known when the test period started. |
 | `:known_in_gap` | Its outcome became known less than the gap before the test period. |
+| `:not_mature` | With `mature_training` on, its deadline falls after the end of the training period. |
+| `:missed_deadline` | With `mature_training` on, its outcome wasn't on time. |
+
+An item gets the first of these reasons that applies.
 
 ### How far the data reaches
-`as_of` says that you've given every item that began before that time, and every outcome that was known before it. If your outcomes are recorded late, pass the time up to which they're all in. It decides which test periods have begun and ended, and which outcomes are known.
-- An outcome dated after `as_of` isn't known yet, so a fold that tests its item waits, as it would for `none`. One dated exactly at `as_of` is known.
-- Without `as_of`, every outcome that you give counts, even one after the latest item began. So pass it if you work dates out from a forecast's horizon, or write a date such as 31 December 9999 for "still open".
+`as_of` says that you've given every item that began before that time, and every outcome that was known before it. If your outcomes are recorded late, pass the time up to which they're all in. It decides which test periods have begun and ended, which outcomes are known and which deadlines have passed.
+- An outcome dated after `as_of` isn't known yet, so a fold that tests its item waits, as it would for `none`, unless the item is overdue. One dated exactly at `as_of` is known.
+- Without `as_of`, every outcome that you give counts, even one after the latest item began, unless it misses its deadline. So pass it if you work dates out from a forecast's horizon, or write a date such as 31 December 9999 for "still open".
 - It hides no items. An open test period lists those that began after `as_of` too.
 - To replay history, set `as_of` back. You needn't remove the later items and outcomes to get the complete folds of that date.
 - A call whose `as_of` is before one of a fold's test outcomes is a replay of an earlier time, and not later data for that fold, even if the call before it gave no `as_of`. So a fold that was complete can be waiting for outcomes again.
 
 **Pass `as_of` and the plan's `start` if a date could be wrong.** Without them, the data is taken to run from when the earliest item began to when the latest did.
-- One item dated far ahead closes every test period before it, so a half-filled fold can be offered as usable, and then change.
-- One dated far ahead or far back makes an empty fold for every step in between. With a step of a minute, a stray date in 1970 costs `split` about 4 GB. A Splitter's `fold_count()` counts the folds without making them.
+- One item dated far ahead closes every test period before it, so a half-filled fold can be offered as usable, and then change. With a deadline, it also makes the open test items overdue too soon.
+- One dated far ahead or far back makes an empty fold for every step in between. With a step of a minute, a stray date in 1970 costs `split` about 5 GB. A Splitter's `fold_count()` counts the folds without making them.
+
+### A deadline for outcomes
+One test item that never gets an outcome keeps its fold incomplete for ever. A `deadline` says how long you'll wait.
+
+```stet
+import forecast/walkforward { Item, Plan }
+
+const day = 24h
+
+fn on(n: Int) -> Moment { Moment.epoch() + day * n }
+
+fn main() {
+  // Each outcome takes a day, except that item 6 never gets one.
+  items = List.filled_by(10, n => {
+    Item { began: on(n), known: if n == 6 { none } else { on(n + 1) } }
+  })
+
+  plan = Plan {
+    training: :rolling(5 * day),
+    test: 2 * day,
+    step: 2 * day,
+    gap: day,
+    deadline: 3 * day,
+    max_overdue: 50,
+  }
+
+  folds = walkforward.split(items, plan, as_of: on(10))
+  for fold in folds.usable { Console.print("test on {fold.test}, leaving out {fold.overdue}") }
+  Console.print("{folds.too_many_overdue.size} with too many overdue")
+}
+```
+```text
+test on [7], leaving out [6]
+test on [8, 9], leaving out []
+0 with too many overdue
+```
+**A score says nothing of the overdue items.** They're the slow ones, and may be just those that your forecast gets most wrong. So report how many were left out beside each score, and set `max_overdue` to the most that you'd accept.
+- An item's deadline falls that long after it began. An outcome is on time if it's dated no later than that.
+- An item in a test period is overdue if it has no on-time outcome, and the data reaches past its deadline. Exactly reaching it isn't enough. Until then it stays in `test`, and its fold waits, whether the outcome is late or missing.
+- An overdue item moves from `test` to the fold's `overdue`, even if the fold is incomplete. It doesn't count toward `min_test`, and stays overdue if its outcome finally comes.
+- The deadline alone changes no training set, so you'd still fit on old slow items of a kind that you never score. `mature_training` purges those, and also the items whose deadlines fall after the training period, since only the quick ones among them would be known. `min_training` counts what's left.
 
 ### What's refused
 `split` fails with the first `Problem` that applies.
@@ -95,6 +144,9 @@ An item belongs to the period in which it began. A period includes its start and
 | `:test_not_positive` | The test length is zero or less. |
 | `:step_not_positive` | The step is zero or less. |
 | `:gap_negative` | The gap is less than zero. |
+| `:deadline_negative` | The deadline is less than zero. |
+| `:max_overdue_out_of_range` | `max_overdue` is below 0 or above 100. |
+| `:deadline_missing` | `mature_training` is on, and there's no deadline. |
 | `:known_before_began(position)` | That's the first item in your list whose outcome is known before it began. |
 | `:past_end_of_time` | A test period that started at the time that the data reaches would end past the range of a Moment. An empty list is only refused for this if both `start` and `as_of` are given. |
 
@@ -113,13 +165,15 @@ for number in 0..splitter.fold_count() {
 These hold for all inputs, of both `split` and `Splitter`.
 - No training item's outcome becomes known later than the gap before its test period.
 - Every training item began before every test item of its fold, so items that began together are never split between the two.
-- Later data never changes a complete fold. Later data means items added at the end of the list, and missing outcomes filled in, none of them earlier than the time that the data had reached. The plan has to stay the same, and the time that the data reaches mustn't move back. If the first call gave no `as_of` and the second does, this leaves out any fold for which the second is a replay. The later call can still be refused, if what's new has one of the Problems above.
-- Nor does a record that arrives out of order, if it comes after that fold: for any one complete fold, it's enough that nothing new is earlier than the end of its test period, that the data still reaches that far, and that the call isn't a replay for it.
+- Later data never changes a complete fold, even when an overdue item's outcome arrives. Later data means items added at the end of the list, and missing outcomes filled in, none of them earlier than the time that the data had reached. The plan has to stay the same, and the time that the data reaches mustn't move back. If the first call gave no `as_of` and the second does, this leaves out any fold for which the second is a replay. The later call can still be refused, if what's new has one of the Problems above.
+- Nor does a record that arrives out of order, if it comes after that fold: for any one complete fold, it's enough that nothing new is earlier than the end of its test period, that the data still reaches that far, and that the call isn't a replay for it. If the fold has overdue items, what's new and the time that the data reaches have to be past their deadlines too.
 - If you set `as_of` back, you get the complete folds that the same plan and `as_of` would have given on that date, without the later items and outcomes. Only the items' positions may differ. The remaining items have to be in the same order, and the replay can still be refused, if the later items bring one of the Problems above.
 - There's one fold for each test period that has begun, with the plan's lengths, step and gap.
-- Each item that began within a fold appears just once across its three lists, and no other item does.
-- An item is purged only if it began in the gap, or had no outcome by the time that the gap began. The reason given is true.
-- A fold's status is as the table says. A usable fold has enough items, and each of its training and test items has an outcome. If you give `as_of`, each had it by then.
+- Each item that began within a fold appears just once across `training`, `purged`, `test` and `overdue`, and no other item does.
+- An item is purged only if it began in the gap, or had no outcome by the time that the gap began, or, with `mature_training` on, wasn't mature or missed its deadline. The reason given is true.
+- With a deadline, a fold is complete at the latest when the data reaches that long after its test period ends. Every test item of a complete fold had its outcome on time. No overdue item did, and the data reaches past each one's deadline. With no deadline, nothing is overdue.
+- With `mature_training` on, every training item had its outcome on time, and its deadline by the end of the training period.
+- A fold's status is as the table says. A usable fold has enough items and is within `max_overdue`, and each of its training and test items has an outcome. If you give `as_of`, each had it by then.
 - Input is refused exactly when one of the Problems above applies. The refusal names the first that does, and for `:known_before_began`, the first such item.
 - Any times, lengths and counts make a Plan or an Item, so no field has a limit that turns input away before `split` sees it.
 - Every call ends. Nothing panics, given enough memory and a fold number in `0..fold_count()`.
@@ -128,8 +182,8 @@ The proofs take some of Stet's standard library on trust. Speed and memory aren'
 
 These are only tested:
 - That a complete fold keeps the same items if later ones are added at the front of the list. Their positions move, of course.
-- The wording of each refusal's message, and the defaults of `start`, `as_of`, `min_training` and `min_test`.
-- The demo, and both examples on this page, which test/readme.sh runs in a new project.
-- That a million items are split within 30 s of CPU time. It takes about one.
+- The wording of each refusal's message, and the defaults of `start`, `as_of`, `min_training`, `min_test`, `deadline`, `max_overdue` and `mature_training`.
+- The demo, and the three examples on this page, which test/readme.sh runs in a new project.
+- That a million items are split within 30 s of CPU time. It takes a second or two.
 
 The tests also compare the package with a slow model. That a fold number is in range is checked on every call of `fold`, which panics if it isn't.

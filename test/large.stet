@@ -8,7 +8,7 @@ import walkforward { Item, Plan, Splitter }
 const count = 1_000_000
 
 fn main() {
-  // It takes about a second. Looking at every item for every fold would take minutes.
+  // It takes a second or two. Looking at every item for every fold would take minutes.
   tasks.isolated(limits: tasks.Limits { cpu: :total(30s) }, () => split_a_million())
 }
 

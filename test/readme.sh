@@ -32,8 +32,12 @@ block stet 1 > src/main.stet
 block text 1 > shown
 expect_output shown
 
+block stet 2 > src/main.stet
+block text 2 > shown_with_deadline
+expect_output shown_with_deadline
+
 # The Splitter example uses the first one's items and plan, so it goes before main's closing brace.
 # It should print the same usable folds again.
-{ block stet 1 | sed '$d'; block stet 2 | sed 's/^/  /'; echo '}'; } > src/main.stet
+{ block stet 1 | sed '$d'; block stet 3 | sed 's/^/  /'; echo '}'; } > src/main.stet
 { cat shown; grep '^train on' shown; } > shown_twice
 expect_output shown_twice
