@@ -1,5 +1,8 @@
 # Notes
 
+## Open question
+Should a small fold be `:too_small` at once even with a `deadline`? For now it's `:outcomes_pending` while it waits for an item whose deadline can pass. That item could still move from `test` to `overdue` and add to the shortage, so calling the fold complete would break rule 3. By rule 9, an on-time outcome dated after `as_of` has to be treated like a missing one. To report such a fold sooner, rule 3 would have to let a too-small fold's `test`, `overdue` and shortage change.
+
 ## Rules that must always hold
 1. I never train on an outcome that became known later than the safety gap before the test period.
 2. Items that began at the same time are never split between training and test.
@@ -13,11 +16,11 @@
 10. With a deadline, a fold is complete at the latest when the data reaches that long after its test period ends. Every item that it then scores had its outcome on time, and no overdue item did.
 
 ## Other rules that a user would notice
-- A fold is complete once the data reaches the end of its test period and every item in `test` has an outcome, dated no later than `as_of` if that's given, and on time if there's a deadline. Other folds are returned apart, and never as usable.
+- A fold is complete once the data reaches the end of its test period and every item in `test` has an outcome, dated no later than `as_of` if that's given, and on time if there's a deadline. One that's too small may be complete sooner. Other folds are returned apart, and never as usable.
 - `as_of` is optional. Without it, the data reaches to when the latest item began, even if that item is wrongly dated far ahead, and every outcome that's given counts, unless it misses a deadline.
 - The number of folds has no limit, even if a stray date makes more than memory can hold.
 - Later data is items, added at the end of the list, that began no earlier than the time that the data had reached, and outcomes that became known no earlier than that time. A record of something earlier is a correction, and can change a complete fold whose test period ends after it, or that has an overdue item whose deadline it isn't past.
-- A call whose `as_of` is before one of a fold's test outcomes is a replay, and not later data for that fold, even if the call before it gave no `as_of`. An overdue item's outcome isn't a test outcome.
+- A call whose `as_of` is before one of a fold's test outcomes that the call before it counted is a replay, and not later data for that fold, even if that call gave no `as_of`. An overdue item's outcome isn't a test outcome.
 - The gap isn't part of the training length. It lies between a training period of the full length and the test period.
 - An outcome may become known exactly one gap before the test period. With no gap, one that arrives at the very start of the test period is trained on.
 - A fold is too small if it has fewer training or test items than the caller asks for. The default is one of each.
@@ -26,9 +29,11 @@
 - A step shorter than the test length tests an item in several folds. A longer one leaves some items untested.
 - A stretch of time with no items still has its folds, which are too small.
 - If the data doesn't reach the first test period, there are no folds, and that isn't a failure. An empty list has none either, unless both `start` and `as_of` are given.
-- A fold that's incomplete isn't judged for size, or for its share of overdue items.
-- With no `deadline`, a test item that never gets an outcome keeps its fold incomplete, until the caller removes it.
-- An item's deadline falls the plan's `deadline` after it began, and an outcome dated no later than that is on time. The length may be zero. A deadline beyond the end of time never passes.
+- A fold's size is judged as soon as the data reaches the end of its test period, and no sooner, even if its training set is already short. If it's short, it's `:too_small` and complete, even if test outcomes are missing or dated after `as_of`. The items that are waiting stay in `test`, and count toward `min_test`.
+- The exception is a small fold that's waiting for an item whose deadline can pass. It's `:outcomes_pending` until each such item has its outcome or is overdue.
+- A fold that's incomplete isn't judged for its share of overdue items.
+- With no `deadline`, a test item that never gets an outcome keeps a fold that's large enough incomplete, until the caller removes it.
+- An item's deadline falls the plan's `deadline` after it began, and an outcome dated no later than that is on time. The length may be zero. A deadline beyond the end of time never passes. Nor does one within a test length of it, since data that reached past it would be refused.
 - An item in a test period is overdue once the data reaches past its deadline with no on-time outcome. It then moves from `test` to `overdue`, even in an incomplete fold, and doesn't count toward `min_test`. Until then its fold waits, whether the outcome is late or missing.
 - A complete fold is `:too_many_overdue` if more than `max_overdue` percent of the items that began in its test period are overdue, unless it's too small. The default is 100.
 - A deadline changes training sets only if `mature_training` is on. An item that would otherwise be trained on is then purged as `:not_mature` if its deadline falls after the end of the training period, or else as `:missed_deadline` if its outcome was late.
