@@ -3,6 +3,8 @@
 
 part of walkforward
 
+const end_of_time = Moment.epoch() + (1 << 59) * 1us
+
 // With no deadline, any outcome is on time.
 fn Item.is_on_time(self, deadline: Duration?) -> Bool {
   known = @known else return false
@@ -12,6 +14,12 @@ fn Item.is_on_time(self, deadline: Duration?) -> Bool {
 // `end` is the time that the data reaches. At the deadline itself, the outcome could still come.
 fn Item.is_overdue(self, deadline: Duration?, end: Moment) -> Bool {
   deadline is some(wait) and end - @began > wait and not @is_on_time(wait)
+}
+
+// Data is refused if it reaches further than one test length before the end of time.
+fn Item.has_deadline_that_can_pass(self, plan: Plan) -> Bool {
+  furthest = end_of_time - plan.test
+  plan.deadline is some(wait) and furthest - @began > wait
 }
 
 // The claims' terms.
@@ -31,4 +39,9 @@ spec fn is_overdue_at(end: Moment, item: Item, plan: Plan) -> Bool {
   plan.deadline is some(wait)
     and misses_deadline(item, plan)
     and deadline_micros(item, wait) < end.micros()
+}
+
+// A call that's accepted could reach past the item's deadline.
+spec fn can_expire(item: Item, plan: Plan) -> Bool {
+  plan.deadline is some(wait) and deadline_micros(item, wait) + plan.test.micros() < 1 << 59
 }

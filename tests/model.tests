@@ -118,8 +118,11 @@ fn model_fold(
   allowed = (test.size + overdue.size) * settings.max_overdue / 100
   var status = Status.usable
   if overdue.size > allowed { status = :too_many_overdue }
-  if shortage.training + shortage.test > 0 { status = :too_small(shortage) }
   if is_waiting { status = :outcomes_pending }
+
+  // Every deadline here can pass, and would then take a waiting item out of the test set.
+  may_change = is_waiting and settings.deadline is not none
+  if shortage.training + shortage.test > 0 and not may_change { status = :too_small(shortage) }
   if now < test_end { status = :test_period_open }
 
   window = Window {

@@ -67,10 +67,9 @@ test "an outcome dated 31 December 9999 is the same as none" {
   expect folds_of(items, plan, on(14)) == folds
 }
 
-test "a fold with an outcome after as_of isn't judged for size" {
+test "a fold with an outcome after as_of is judged for size" {
   folds = folds_of(fortnight(), Plan { ..plan, min_test: 3 }, on(14))
-  expect statuses(folds)
-    == List.filled(3, one_test_item_short) + [:outcomes_pending, :test_period_open]
+  expect statuses(folds) == List.filled(4, one_test_item_short) + [:test_period_open]
 }
 
 test "an open test period lists the items that began after as_of" {
@@ -92,7 +91,7 @@ test "a gap of 45 days is accepted" {
 test "a plan may ask for 200,000 training items" {
   folds = folds_of(fortnight(), Plan { ..plan, min_training: 200_000 }, on(14))
   too_small = Status.too_small(Shortage { training: 199_997, test: 0 })
-  expect statuses(folds) == List.filled(3, too_small) + [:outcomes_pending, :test_period_open]
+  expect statuses(folds) == List.filled(4, too_small) + [:test_period_open]
 }
 
 const with_deadline = Plan { ..plan, deadline: 3 * day }
@@ -242,4 +241,84 @@ test "mature_training needs a deadline, even with no items" {
   mature = Plan { ..plan, max_overdue: 100, mature_training: true }
   expect walkforward.split([], mature, on(14)) fails :deadline_missing
   expect Splitter([], mature, on(14)) fails :deadline_missing
+}
+
+const needs_six = Plan { ..plan, min_training: 6 }
+const one_training_item_short = Status.too_small(Shortage { training: 1, test: 0 })
+
+test "a fold with too few training items doesn't wait for its outcomes" {
+  items = quick_except(6, each(none, some(on(20)), some(on(2_932_896))))
+  folds = folds_of(items, needs_six, on(14))
+  expect test_side(folds[0]) == (one_training_item_short, [6, 7], [])
+  expect folds[0].training == [0, 1, 2, 3, 4]
+  expect folds[0].purged == [Purged { position: 5, reason: :began_in_gap }]
+  expect folds[0].is_complete()
+  expect folds_of(items, needs_six, none)[0] == folds[0]
+
+  lists = walkforward.split(items, needs_six, on(14))
+  expect lists.too_small.map(fold => fold.number) == [0, 1, 2, 3]
+  expect lists.incomplete.map(fold => fold.number) == [4]
+  expect folds_of(items, Plan { ..plan, min_training: 5 }, on(14))[0].status == :outcomes_pending
+}
+
+fn quick_with_open(first: Size, second: Size) -> List<Item> {
+  var items = quick_except(first, none)
+  items[second].known = none
+  items
+}
+
+test "a test item that's waiting for its outcome counts toward min_test" {
+  items = quick_with_open(6, 7)
+  fold = folds_of(items, Plan { ..plan, min_test: 3 }, on(14))[0]
+  expect test_side(fold) == (one_test_item_short, [6, 7], [])
+  expect folds_of(items, Plan { ..plan, min_test: 2 }, on(14))[0].status == :outcomes_pending
+}
+
+test "a fold with an outcome missing may be short in both sets" {
+  fold = folds_of(quick_with_open(2, 6), Plan { ..plan, min_training: 5, min_test: 4 }, on(14))[0]
+  expect fold.status == :too_small(Shortage { training: 1, test: 2 })
+  expect fold.training == [0, 1, 3, 4] and fold.test == [6, 7]
+}
+
+test "a fold's size is judged when its test period ends, and no sooner" {
+  items = quick_except(6, none)
+  expect folds_of(items, needs_six, on(8) - 1us)[0].status == :test_period_open
+  expect folds_of(items, needs_six, on(8))[0].status == one_training_item_short
+}
+
+test "an expanding fold waits for its outcomes once it has grown large enough" {
+  expanding = Plan { ..needs_six, training: :expanding(5 * day) }
+  folds = folds_of(quick_with_open(6, 8), expanding, on(14))
+  expect statuses(folds)
+    == [one_training_item_short, :outcomes_pending, :usable, :usable, :test_period_open]
+  expect folds[1].training == [0, 1, 2, 3, 4, 5] and folds[1].test == [8, 9]
+}
+
+test "a small fold waits for an item that could become overdue, since that would change it" {
+  items = quick_except(6, each(none, some(on(20))))
+  needs_three = Plan { ..with_deadline, min_test: 3 }
+  expect test_side(folds_of(items, needs_three, on(9))[0]) == (:outcomes_pending, [6, 7], [])
+  expect test_side(folds_of(items, needs_three, on(9) + 1us)[0])
+    == (:too_small(Shortage { training: 0, test: 2 }), [7], [6])
+}
+
+test "a small fold with a deadline waits for an on-time outcome, as it would have on that date" {
+  items = quick_except(6, on(9))
+  needs_three = Plan { ..with_deadline, min_test: 3 }
+  expect test_side(folds_of(items, needs_three, on(8))[0]) == (:outcomes_pending, [6, 7], [])
+  expect test_side(folds_of(items, needs_three, on(9))[0]) == (one_test_item_short, [6, 7], [])
+}
+
+test "a small fold doesn't wait for a deadline that the data can never pass" {
+  items = quick_except(6, none)
+  furthest = Moment.epoch() + (1 << 59) * 1us - plan.test
+  endless = Plan { ..needs_six, deadline: each(longest, furthest - on(6)) }
+  fold = folds_of(items, endless, on(14))[0]
+  expect test_side(fold) == (one_training_item_short, [6, 7], [])
+  expect Splitter(items, endless, furthest).fold(0) == fold
+  expect Splitter(items, endless, furthest + 1us) fails :past_end_of_time
+
+  shorter = Plan { ..needs_six, deadline: furthest - on(6) - 1us }
+  expect folds_of(items, shorter, on(14))[0].status == :outcomes_pending
+  expect Splitter(items, shorter, furthest).fold(0).overdue == [6]
 }
