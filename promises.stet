@@ -109,6 +109,11 @@ spec fn settled_within(wait: Duration, position: Size, items: [Item]) -> Bool {
   items.get(position) is some(item) and item.known is some(known) and known - item.began <= wait
 }
 
+// A call whose data reached past the item's deadline would be refused.
+spec fn never_passes(wait: Duration, position: Size, items: [Item], plan: Plan) -> Bool {
+  items.get(position) is some(item) and not ends_in_time(plan, item.began + wait + 1us)
+}
+
 // Nobody waits for a fold longer than the deadline. It then scores no late item, and it never gives
 // up on one whose outcome was on time, or still could be. `end` is the time that the data reaches.
 spec fn keeps_deadline(fold: Fold, items: [Item], plan: Plan, end: Moment) -> Bool {
@@ -116,7 +121,10 @@ spec fn keeps_deadline(fold: Fold, items: [Item], plan: Plan, end: Moment) -> Bo
   (if fold.status is :test_period_open | :outcomes_pending {
     end - fold.window.test.end < wait
   } else {
-    every position in fold.test { settled_within(wait, position, items) }
+    every position in fold.test {
+      settled_within(wait, position, items)
+        or (fold.status is :too_small(_) and never_passes(wait, position, items, plan))
+    }
   })
     and every position in fold.overdue {
       items.get(position) is some(item)
@@ -298,10 +306,13 @@ spec fn is_later_call(
 }
 
 // A call whose `as_of` is before one of the fold's test outcomes is a replay of an earlier time,
-// and isn't later data for that fold.
-spec fn is_replay(fold: Fold, items: [Item], as_of: Moment?) -> Bool {
-  as_of is some(now) and any position in fold.test {
-    items.get(position) is some(item) and item.known is some(known) and now < known
+// and isn't later data for that fold. That goes only for the outcomes that the first call counted.
+spec fn is_replay(fold: Fold, items: [Item], as_of: Moment?, later: Moment?) -> Bool {
+  later is some(now) and any position in fold.test {
+    items.get(position) is some(item)
+      and item.known is some(known)
+      and now < known
+      and (as_of is not some(then) or known <= then)
   }
 }
 
@@ -318,13 +329,14 @@ pub proof fn split_keeps_complete_folds(
     and is_later_call(before, as_of, after, later, reached)
   claim if split(before, plan, as_of) returns first and split(after, plan, later) returns second {
     (every fold in first.usable {
-      second.usable.has(fold) or (as_of is none and is_replay(fold, before, later))
+      second.usable.has(fold) or (as_of is none and is_replay(fold, before, as_of, later))
     })
       and (every fold in first.too_small {
-        second.too_small.has(fold) or (as_of is none and is_replay(fold, before, later))
+        second.too_small.has(fold) or (as_of is none and is_replay(fold, before, as_of, later))
       })
       and every fold in first.too_many_overdue {
-        second.too_many_overdue.has(fold) or (as_of is none and is_replay(fold, before, later))
+        second.too_many_overdue.has(fold)
+          or (as_of is none and is_replay(fold, before, as_of, later))
       }
   }
 
@@ -332,19 +344,19 @@ pub proof fn split_keeps_complete_folds(
       and split(after, plan, later) returns second
       and end_of(before, as_of) is some(reached) {
     prove every fold in first.usable {
-      second.usable.has(fold) or is_replay(fold, before, later)
+      second.usable.has(fold) or is_replay(fold, before, as_of, later)
     } by {
       complete_fold_is_kept(fold, second, before, as_of, after, later, plan, reached)
     }
 
     prove every fold in first.too_small {
-      second.too_small.has(fold) or is_replay(fold, before, later)
+      second.too_small.has(fold) or is_replay(fold, before, as_of, later)
     } by {
       complete_fold_is_kept(fold, second, before, as_of, after, later, plan, reached)
     }
 
     prove every fold in first.too_many_overdue {
-      second.too_many_overdue.has(fold) or is_replay(fold, before, later)
+      second.too_many_overdue.has(fold) or is_replay(fold, before, as_of, later)
     } by {
       complete_fold_is_kept(fold, second, before, as_of, after, later, plan, reached)
     }
@@ -366,7 +378,7 @@ pub proof fn splitter_keeps_complete_folds(
     if 0 <= number < first.fold_count() and first.fold(number).is_complete() {
       number < second.fold_count()
         and (second.fold(number) == first.fold(number)
-          or (as_of is none and is_replay(first.fold(number), before, later)))
+          or (as_of is none and is_replay(first.fold(number), before, as_of, later)))
     }
   }
 
@@ -396,7 +408,7 @@ pub proof fn split_keeps_earlier_folds(
   time: Moment,
 ) {
   require comes_after(time, fold, before, plan), is_later_call(before, as_of, after, later, time)
-  require not is_replay(fold, before, later)
+  require not is_replay(fold, before, as_of, later)
   claim if split(before, plan, as_of) returns first and split(after, plan, later) returns second {
     (if first.usable.has(fold) { second.usable.has(fold) })
       and (if first.too_small.has(fold) { second.too_small.has(fold) })
@@ -427,7 +439,7 @@ pub proof fn splitter_keeps_earlier_folds(
         and is_later_call(before, as_of, after, later, time) {
       number < second.fold_count()
         and (second.fold(number) == first.fold(number)
-          or is_replay(first.fold(number), before, later))
+          or is_replay(first.fold(number), before, as_of, later))
     }
   }
 
@@ -459,9 +471,9 @@ proof fn complete_fold_is_kept(
   require is_laid_out(fold.number, before, plan, as_of),
     is_fold_of(fold, before, plan, as_of),
     fold.is_complete()
-  require has_only_right_folds(second, after, plan, later)
+  require is_acceptable(after, plan, later), has_only_right_folds(second, after, plan, later)
   require second.has_number(fold.number) == is_laid_out(fold.number, after, plan, later)
-  claim is_replay(fold, before, later) or match fold.status {
+  claim is_replay(fold, before, as_of, later) or match fold.status {
     :usable => second.usable.has(fold)
     :too_small(_) => second.too_small.has(fold)
     else => second.too_many_overdue.has(fold)
@@ -522,8 +534,9 @@ proof fn complete_fold_is_fixed(
   require is_laid_out(fold.number, before, plan, as_of),
     is_fold_of(fold, before, plan, as_of),
     fold.is_complete()
+  require is_acceptable(after, plan, later)
   require again.number == fold.number, is_fold_of(again, after, plan, later)
-  claim again == fold or is_replay(fold, before, later)
+  claim again == fold or is_replay(fold, before, as_of, later)
 
   // The window stays where it was, and all that's new comes after it.
   prove again.window == fold.window and adds_only_later_data(before, after, time)
@@ -547,7 +560,7 @@ proof fn sets_are_fixed(
   require fold.window.training.end <= fold.window.test.start < fold.window.test.end
   require adds_only_later_data(before, after, time)
   require comes_after(time, fold, before, plan), comes_after(now, fold, before, plan)
-  require has_all_outcomes(fold.window, before, plan, end, none)
+  require has_final_test_set(fold.window, before, plan, end, none), ends_in_time(plan, now)
   require has_right_sets(fold, before, plan, end), has_right_sets(again, after, plan, now)
   claim again.training == fold.training
   claim again.test == fold.test
