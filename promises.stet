@@ -166,6 +166,72 @@ proof fn right_fold_keeps_deadline(
   claim keeps_deadline(fold, items, plan, end)
 }
 
+// Nobody chases outcomes for nothing. Once its test period is over, a fold is called too small if
+// it is, unless it's waiting for an item that could still become overdue. No other fold is.
+spec fn is_judged_for_size(fold: Fold, items: [Item], plan: Plan, as_of: Moment?) -> Bool {
+  is_over = end_of(items, as_of) is some(end) and end >= fold.window.test.end
+  is_short = fold.training.size < plan.min_training or fold.test.size < plan.min_test
+  may_change = plan.deadline is some(wait) and any position in fold.test {
+    items.get(position) is some(item)
+      and not never_passes(wait, position, items, plan)
+      and (not settled_within(wait, position, items)
+        or (item.known is some(known) and as_of is some(now) and now < known))
+  }
+
+  (fold.status is :too_small(_)) == (is_over and is_short and not may_change)
+}
+
+// No good fold is withheld. It's usable if its test period is over, it can be scored and none of
+// its test items was late.
+spec fn is_offered_if_good(fold: Fold, items: [Item], plan: Plan, as_of: Moment?) -> Bool {
+  is_over = end_of(items, as_of) is some(end) and end >= fold.window.test.end
+  is_on_time = plan.deadline is not some(wait)
+    or every position in fold.test { settled_within(wait, position, items) }
+  (fold.status is :usable) == (is_over and is_on_time and can_be_scored(fold, items, plan, as_of))
+}
+
+pub proof fn split_judges_folds_promptly(items: [Item], plan: Plan, as_of: Moment?) {
+  claim if split(items, plan, as_of) returns folds {
+    every fold in folds.listed() {
+      is_judged_for_size(fold, items, plan, as_of) and is_offered_if_good(fold, items, plan, as_of)
+    }
+  }
+
+  if split(items, plan, as_of) returns folds {
+    prove every fold in folds.listed() {
+      is_judged_for_size(fold, items, plan, as_of) and is_offered_if_good(fold, items, plan, as_of)
+    } by {
+      right_fold_is_judged_promptly(fold, items, plan, as_of)
+    }
+  }
+}
+
+pub proof fn splitter_judges_folds_promptly(
+  items: [Item],
+  plan: Plan,
+  as_of: Moment?,
+  number: Int,
+) {
+  claim if Splitter(items, plan, as_of) returns splitter {
+    if 0 <= number < splitter.fold_count() {
+      is_judged_for_size(splitter.fold(number), items, plan, as_of)
+        and is_offered_if_good(splitter.fold(number), items, plan, as_of)
+    }
+  }
+
+  if Splitter(items, plan, as_of) returns splitter {
+    if 0 <= number < splitter.fold_count() {
+      right_fold_is_judged_promptly(splitter.fold(number), items, plan, as_of)
+    }
+  }
+}
+
+proof fn right_fold_is_judged_promptly(fold: Fold, items: [Item], plan: Plan, as_of: Moment?) {
+  require plan.is_valid(), is_fold_of(fold, items, plan, as_of)
+  claim is_judged_for_size(fold, items, plan, as_of)
+  claim is_offered_if_good(fold, items, plan, as_of)
+}
+
 // A forecast is fitted on the kind of item that it's scored on: each had the whole wait in which to
 // settle, and did.
 spec fn trains_on_mature_items(fold: Fold, items: [Item], plan: Plan) -> Bool {
