@@ -55,6 +55,12 @@ fn split_a_million() {
     panic("a replayed fold has the wrong status")
   }
 
+  // If they're too small, only the open one is incomplete.
+  small = walkforward.split(items, Plan { ..rolling, min_test: 11 }, Moment.epoch() + 500_000m)
+  if small.too_small.size != 49_990 or small.incomplete.size != 1 {
+    panic("a small fold has the wrong status")
+  }
+
   // With a deadline, those 499 are complete, and each has one of its ten items overdue.
   strict = Plan { ..rolling, deadline: 15m, max_overdue: 9, mature_training: true }
   settled = walkforward.split(items, strict, as_of: Moment.epoch() + 500_000m)
