@@ -67,10 +67,14 @@ An item belongs to the period in which it began. A period includes its start and
 | List | A fold's `status` | Meaning |
 |-|-|-|
 | `usable` | `:usable` | It's complete, large enough and within `max_overdue`. |
-| `too_small` | `:too_small(shortage)` | It's complete, and `shortage` says how many items each set lacks. |
+| `too_small` | `:too_small(shortage)` | It's complete, and `shortage` says how many items each set lacks. Some of its test items may have no outcome yet. |
 | `too_many_overdue` | `:too_many_overdue` | It's complete and large enough, but more than `max_overdue` percent of the items that began in its test period are overdue. |
 | `incomplete` | `:test_period_open` | The data doesn't reach the end of its test period. |
-| `incomplete` | `:outcomes_pending` | Its test period is over, but one of its test items has no outcome, or has one dated after `as_of` or after its deadline. |
+| `incomplete` | `:outcomes_pending` | Its test period is over, but one of its test items has no outcome, or has one dated after `as_of` or after its deadline. The fold is large enough, or else that item's deadline can pass. |
+
+A fold's size is judged as soon as the data reaches the end of its test period. So **a fold in `too_small` may have test items with no outcome yet.** They stay in `test`, and count toward `min_test`.
+
+With a `deadline`, a small fold is still `:outcomes_pending` until each test item has its outcome or is overdue, since an item that became overdue would change it. It doesn't wait for a deadline so near the end of time, or beyond it, that no data could pass it.
 
 | Why an item was purged | Meaning |
 |-|-|
@@ -84,18 +88,18 @@ An item gets the first of these reasons that applies.
 
 ### How far the data reaches
 `as_of` says that you've given every item that began before that time, and every outcome that was known before it. If your outcomes are recorded late, pass the time up to which they're all in. It decides which test periods have begun and ended, which outcomes are known and which deadlines have passed.
-- An outcome dated after `as_of` isn't known yet, so a fold that tests its item waits, as it would for `none`, unless the item is overdue. One dated exactly at `as_of` is known.
+- An outcome dated after `as_of` isn't known yet, so a fold that tests its item treats it as `none`. One dated exactly at `as_of` is known.
 - Without `as_of`, every outcome that you give counts, even one after the latest item began, unless it misses its deadline. So pass it if you work dates out from a forecast's horizon, or write a date such as 31 December 9999 for "still open".
 - It hides no items. An open test period lists those that began after `as_of` too.
 - To replay history, set `as_of` back. You needn't remove the later items and outcomes to get the complete folds of that date.
-- A call whose `as_of` is before one of a fold's test outcomes is a replay of an earlier time, and not later data for that fold, even if the call before it gave no `as_of`. So a fold that was complete can be waiting for outcomes again.
+- A call whose `as_of` is before one of a fold's test outcomes that the call before it counted is a replay of an earlier time, and not later data for that fold, even if that call gave no `as_of`. So a fold that was complete can be waiting for outcomes again.
 
 **Pass `as_of` and the plan's `start` if a date could be wrong.** Without them, the data is taken to run from when the earliest item began to when the latest did.
 - One item dated far ahead closes every test period before it, so a half-filled fold can be offered as usable, and then change. With a deadline, it also makes the open test items overdue too soon.
 - One dated far ahead or far back makes an empty fold for every step in between. With a step of a minute, a stray date in 1970 costs `split` about 5 GB. A Splitter's `fold_count()` counts the folds without making them.
 
 ### A deadline for outcomes
-One test item that never gets an outcome keeps its fold incomplete for ever. A `deadline` says how long you'll wait.
+One test item that never gets an outcome keeps its fold incomplete for ever, unless the fold is too small. A `deadline` says how long you'll wait.
 
 ```stet
 import forecast/walkforward { Item, Plan }
@@ -171,9 +175,10 @@ These hold for all inputs, of both `split` and `Splitter`.
 - There's one fold for each test period that has begun, with the plan's lengths, step and gap.
 - Each item that began within a fold appears just once across `training`, `purged`, `test` and `overdue`, and no other item does.
 - An item is purged only if it began in the gap, or had no outcome by the time that the gap began, or, with `mature_training` on, wasn't mature or missed its deadline. The reason given is true.
-- With a deadline, a fold is complete at the latest when the data reaches that long after its test period ends. Every test item of a complete fold had its outcome on time. No overdue item did, and the data reaches past each one's deadline. With no deadline, nothing is overdue.
+- With a deadline, a fold is complete at the latest when the data reaches that long after its test period ends. Every test item of a complete fold had its outcome on time, unless the fold is too small and that item's deadline can never pass. No overdue item had its outcome on time, and the data reaches past each one's deadline. With no deadline, nothing is overdue.
 - With `mature_training` on, every training item had its outcome on time, and its deadline by the end of the training period.
-- A fold's status is as the table says. A usable fold has enough items and is within `max_overdue`, and each of its training and test items has an outcome. If you give `as_of`, each had it by then.
+- A fold's status is as the table says. A usable fold has enough items and is within `max_overdue`, and each of its training and test items has an outcome. If you give `as_of`, each had it by then. Every such fold is usable, if its test period is over and none of its test items was late.
+- A fold is `:too_small` exactly when its test period is over, it has too few training or test items, and it isn't waiting for an item whose deadline can pass.
 - Input is refused exactly when one of the Problems above applies. The refusal names the first that does, and for `:known_before_began`, the first such item.
 - Any times, lengths and counts make a Plan or an Item, so no field has a limit that turns input away before `split` sees it.
 - Every call ends. Nothing panics, given enough memory and a fold number in `0..fold_count()`.
