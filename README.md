@@ -167,21 +167,34 @@ for number in 0..splitter.fold_count() {
 
 ## What's proved
 These hold for all inputs, of both `split` and `Splitter`.
+
+**What's in a fold**
 - No training item's outcome becomes known later than the gap before its test period.
 - Every training item began before every test item of its fold, so items that began together are never split between the two.
-- Later data never changes a complete fold, even when an overdue item's outcome arrives. Later data means items added at the end of the list, and missing outcomes filled in, none of them earlier than the time that the data had reached. The plan has to stay the same, and the time that the data reaches mustn't move back. If the first call gave no `as_of` and the second does, this leaves out any fold for which the second is a replay. The later call can still be refused, if what's new has one of the Problems above.
-- Nor does a record that arrives out of order, if it comes after that fold: for any one complete fold, it's enough that nothing new is earlier than the end of its test period, that the data still reaches that far, and that the call isn't a replay for it. If the fold has overdue items, what's new and the time that the data reaches have to be past their deadlines too.
-- If you set `as_of` back, you get the complete folds that the same plan and `as_of` would have given on that date, without the later items and outcomes. Only the items' positions may differ. The remaining items have to be in the same order, and the replay can still be refused, if the later items bring one of the Problems above.
 - There's one fold for each test period that has begun, with the plan's lengths, step and gap.
 - Each item that began within a fold appears just once across `training`, `purged`, `test` and `overdue`, and no other item does.
-- An item is purged only if it began in the gap, or had no outcome by the time that the gap began, or, with `mature_training` on, wasn't mature or missed its deadline. The reason given is true.
-- With a deadline, a fold is complete at the latest when the data reaches that long after its test period ends. Every test item of a complete fold had its outcome on time, unless the fold is too small and that item's deadline can never pass. No overdue item had its outcome on time, and the data reaches past each one's deadline. With no deadline, nothing is overdue.
-- With `mature_training` on, every training item had its outcome on time, and its deadline by the end of the training period.
-- A fold's status is as the table says. A usable fold has enough items and is within `max_overdue`, and each of its training and test items has an outcome. If you give `as_of`, each had it by then. Every such fold is usable, if its test period is over and none of its test items was late.
-- A fold is `:too_small` exactly when its test period is over, it has too few training or test items, and it isn't waiting for an item whose deadline can pass.
+- An item is purged only for one of the five reasons above, and the reason given is true.
+- With `mature_training` on, every training item had its outcome on time, and its deadline had come by the end of the training period.
+- An item in a test period is overdue exactly when the data reaches past its deadline, and it has no on-time outcome. With no deadline, nothing is overdue.
+
+**A fold's status**
+- Each fold has the status that the table above gives it.
+- A fold is usable exactly when its test period is over, it has enough items, it's within `max_overdue`, and each training and test item has an outcome. If you give `as_of`, each had it by then. If you don't, even an outcome dated in the future counts. With a deadline, the test outcomes also have to be on time.
+- A fold is too small exactly when its test period is over, it has too few training or test items, and it isn't waiting for an item whose deadline can pass.
+- With a deadline, a fold is complete at the latest when the data reaches that long after its test period ends.
+- With a deadline, every test item of a complete fold had its outcome on time. The one exception is an item in a too-small fold whose deadline is too far off for any data to pass.
+
+**Calling again with the same plan**
+- Later data never changes a complete fold, even when an overdue item's outcome arrives. Data is later if none of it is earlier than the time that the first call's data reached. The second call has to reach at least as far.
+- A record that arrives out of order doesn't change a complete fold whose test period had ended by the record's date. The data still has to reach the end of that period. If the fold has overdue items, both that date and the time that the data reaches have to be past their deadlines.
+- If you set `as_of` back, you get the complete folds that this `as_of` would have given on that date, without the later items and outcomes. Only the items' positions may differ, as long as the earlier items are in the same order.
+
+The first two of those cover adding items at the end of the list, and filling in outcomes that were `none`. They don't cover changing a date that you've already given, even a stand-in such as 31 December 9999. Nor do they cover a replay: if the first call counted a test outcome and the second has an `as_of` before it, that fold can be waiting again. In all three, the call with more data can still be refused, if that data has one of the Problems above.
+
+**Refusals**
 - Input is refused exactly when one of the Problems above applies. The refusal names the first that does, and for `:known_before_began`, the first such item.
-- Any times, lengths and counts make a Plan or an Item, so no field has a limit that turns input away before `split` sees it.
-- Every call ends. Nothing panics, given enough memory and a fold number in `0..fold_count()`.
+- A Plan or an Item can be built from any times and lengths, and any `min_training` and `min_test` from 0 to 2^56. A minimum outside that range, such as a negative one, isn't a Problem: your own code panics as it builds the Plan.
+- Every call ends. Nothing in the package panics, given enough memory and a fold number in `0..fold_count()`.
 
 The proofs take some of Stet's standard library on trust. Speed and memory aren't proved. Nothing can check that your times are true, or that you've given every item and outcome.
 
