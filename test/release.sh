@@ -58,3 +58,34 @@ expect_output <<'END'
 3: usable [12, 13]
 4: test_period_open []
 END
+
+# This one calls every public function. Its guards are proved for any items, plan and as_of,
+# and any fold that exists, so it's refused if any code that a caller can reach may panic.
+cat > src/main.stet <<'END'
+must not panic
+
+import forecast/walkforward { Item, Plan, Splitter }
+
+pub fn use_everything(items: [Item], plan: Plan, as_of: Moment?, number: Int) {
+  folds = walkforward.split(items, plan, as_of)
+  Console.print("{folds.usable.size}")
+
+  splitter = Splitter.new(items, plan, as_of)
+  if 0 <= number < splitter.fold_count() {
+    fold = splitter.fold(number)
+    Console.print("{fold.status} {fold.is_complete()}")
+  }
+}
+
+fn main() {
+  plan = Plan { training: :expanding(1h), test: 1h, step: 1h, gap: 0s }
+  use_everything([], plan, none, 0) catch problem { Console.print("{problem}") }
+}
+END
+
+functions=$(sed -nE 's/^(pub|export) (inline )?fn ([A-Za-z]+\.)?([a-z0-9_]+).*/\4/p' "$package"/*.stet)
+for name in ${functions:?}; do
+  grep -qF ".$name(" src/main.stet || { echo "use_everything has to call $name" >&2; exit 1; }
+done
+
+stet release
