@@ -14,6 +14,7 @@ Should a small fold be `:too_small` at once even with a `deadline`? For now it's
 8. If I give `as_of`, every training and test item of a usable fold had its outcome by then.
 9. If I set `as_of` back, I get the complete folds that I'd have got on that date, when the later items and outcomes weren't there. Only the items' positions may differ.
 10. With a deadline, a fold is complete at the latest when the data reaches that long after its test period ends. Every item that it then scores had its outcome on time, and no overdue item did.
+11. If my program only asks for folds that exist, it can say `must not panic` and be released.
 
 ## Other rules that a user would notice
 - A fold is complete once the data reaches the end of its test period and every item in `test` has an outcome, dated no later than `as_of` if that's given, and on time if there's a deadline. One that's too small may be complete sooner. Other folds are returned apart, and never as usable.

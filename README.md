@@ -6,7 +6,7 @@ Training windows without leaks, as a Stet package. To test a forecast honestly, 
     fold 1   [ training            )gap[ test )     expanding
 
 ## Using it
-Add it to your project with `stet add PATH_TO_THIS_FOLDER forecast/walkforward`.
+Add it to your project with `stet add PATH_TO_THIS_FOLDER forecast/walkforward`. Your program can begin with `must not panic` and be released, as long as it only asks for folds that exist.
 
 ```stet
 import forecast/walkforward { Item, Plan }
@@ -202,6 +202,7 @@ These are only tested:
 - That a complete fold keeps the same items if later ones are added at the front of the list. Their positions move, of course.
 - The wording of each refusal's message, and the defaults of `start`, `as_of`, `min_training`, `min_test`, `deadline`, `max_overdue` and `mature_training`.
 - The demo, and the three examples on this page, which test/readme.sh runs in a new project.
+- That a program that says `must not panic` can be released. test/release.sh releases three in a new project, one of which calls every function with any items and plan, and any fold number in range.
 - That a million items are split within 30 s of CPU time. It takes a second or two.
 
 The tests also compare the package with a slow model. That a fold number is in range is checked on every call of `fold`, which panics if it isn't.

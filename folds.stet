@@ -35,7 +35,7 @@ pub fn Fold.is_complete(self) -> Bool {
 }
 
 fn cut_fold(timeline: Timeline, schedule: Schedule, number: Int, as_of: Moment?) -> Fold {
-  proved require number >= 0 and has_begun(schedule.plan, schedule.start, schedule.end, number)
+  require 0 <= number < schedule.count()
   claim result.number == number and is_window(result.window, schedule.plan, schedule.start, number)
   claim has_right_sets(result, timeline.items, schedule.plan, schedule.end)
   claim has_right_status(result, timeline.items, schedule.plan, schedule.end, as_of)
@@ -67,7 +67,7 @@ fn Item.holds_up(self, status: Status, plan: Plan, as_of: Moment?) -> Bool {
 // Divides the items that began in the test period into those that are tested on and those that are
 // overdue when the data reaches `end`.
 fn Timeline.divide_test(self, window: Window, plan: Plan, end: Moment) -> (List<Size>, List<Size>) {
-  proved require window.test.start <= window.test.end
+  require window.test.start <= window.test.end
   claim is_test_set(result.0, window, @items, plan, end)
   claim is_overdue_set(result.1, window, @items, plan, end)
 
@@ -91,8 +91,6 @@ fn Timeline.divide_test(self, window: Window, plan: Plan, end: Moment) -> (List<
 }
 
 fn Plan.status_by_size(self, training: Size, test: Size, overdue: Size) -> Status {
-  proved require @is_valid()
-
   if training < @min_training or test < @min_test {
     return :too_small(Shortage {
       training: max(@min_training - training, 0),

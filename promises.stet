@@ -153,6 +153,12 @@ pub proof fn splitter_keeps_deadline(items: [Item], plan: Plan, as_of: Moment?, 
       end_of(items, as_of) is some(end) and keeps_deadline(splitter.fold(number), items, plan, end)
     }
   }
+
+  if Splitter(items, plan, as_of) returns splitter and end_of(items, as_of) is some(end) {
+    if 0 <= number < splitter.fold_count() {
+      right_fold_keeps_deadline(splitter.fold(number), items, plan, end, as_of)
+    }
+  }
 }
 
 proof fn right_fold_keeps_deadline(

@@ -84,7 +84,7 @@ fn Schedule.count(self) -> Int {
 }
 
 fn Schedule.window(self, number: Int) -> Window {
-  proved require number >= 0 and has_begun(@plan, @start, @end, number)
+  require 0 <= number < @count()
   claim is_window(result, @plan, @start, number)
 
   moved = @start + @plan.step * number
