@@ -46,7 +46,12 @@ train on [2, 3, 4], test on [8, 9]
 ```
 A fold gives positions in your list, in the order that the items began. Your list needn't be sorted. demo/main.stet goes on to fit and score a forecast.
 
+### Before you use your own data
+The package can't warn you of any of these.
+
 **Include the items that have no outcome yet,** with `known: none`. If you only add an item once it has finished, it may land in a fold that looked complete.
+
+**If an outcome has only a date, give the midnight that ends that day,** as in `known: date.start_of_day() + 24h`. Rounding an outcome's time down eats into the gap, and if the gap is shorter than what you rounded off, you can train on outcomes from inside the test period. For `began`, give the midnight that starts its day. A `deadline` is measured between the times that you give, so allow for the extra day.
 
 ### The plan
 | Field | Meaning |
@@ -202,6 +207,7 @@ These are only tested:
 - That a complete fold keeps the same items if later ones are added at the front of the list. Their positions move, of course.
 - The wording of each refusal's message, and the defaults of `start`, `as_of`, `min_training`, `min_test`, `deadline`, `max_overdue` and `mature_training`.
 - The demo, and the three examples on this page, which test/readme.sh runs in a new project.
+- That giving dates as advised above keeps the whole gap.
 - That a program that says `must not panic` can be released. test/release.sh releases three in a new project, one of which calls every function with any items and plan, and any fold number in range.
 - That a million items are split within 30 s of CPU time. It takes a second or two.
 
