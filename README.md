@@ -16,14 +16,16 @@ const day = 24h
 fn on(n: Int) -> Moment { Moment.epoch() + day * n }
 
 fn main() {
-  // One item a day until today. An outcome takes three days, so the last few have none yet.
-  today = on(14)
+  // When the records were exported, which may be long before this program runs.
+  exported_at = on(14)
+
+  // One item a day until then. An outcome takes three days, so the last few have none yet.
   items = List.filled_by(14, n => {
-    Item { began: on(n), known: if on(n + 3) < today { on(n + 3) } else { none } }
+    Item { began: on(n), known: if on(n + 3) < exported_at { on(n + 3) } else { none } }
   })
 
   plan = Plan { training: :rolling(5 * day), test: 2 * day, step: 2 * day, gap: day }
-  folds = walkforward.split(items, plan, as_of: today)
+  folds = walkforward.split(items, plan, as_of: exported_at)
 
   for fold in folds.usable {
     Console.print("train on {fold.training}, test on {fold.test}")
@@ -52,6 +54,8 @@ The package can't warn you of any of these.
 **Include the items that have no outcome yet,** with `known: none`. If you only add an item once it has finished, it may land in a fold that looked complete.
 
 **If an outcome has only a date, give the midnight that ends that day,** as in `known: date.start_of_day() + 24h`. Rounding an outcome's time down eats into the gap, and if the gap is shorter than what you rounded off, you can train on outcomes from inside the test period. For `began`, give the midnight that starts its day. A `deadline` is measured between the times that you give, so allow for the extra day.
+
+**Pass the time of your export as `as_of`, and not today's date.** An `as_of` later than the export makes half-filled folds look complete. With a deadline, it also makes open items overdue too soon.
 
 ### The plan
 | Field | Meaning |
@@ -163,7 +167,7 @@ test on [8, 9], leaving out []
 `split` holds all the folds in memory. A `Splitter` takes the same arguments, and makes them one at a time. It sorts the items once, and then a fold takes time in proportion to its size.
 
 ```stet
-splitter = walkforward.Splitter(items, plan, as_of: today)
+splitter = walkforward.Splitter(items, plan, as_of: exported_at)
 for number in 0..splitter.fold_count() {
   fold = splitter.fold(number)
   if fold.status is :usable { Console.print("train on {fold.training}, test on {fold.test}") }

@@ -6,7 +6,7 @@ import walkforward { Fold, Item, Plan, Reason }
 
 const day = 24h
 const first_day = time.Date { year: 2026, month: 1, day: 5 }.start_of_day()
-const today = first_day + 70 * day
+const exported_at = first_day + 70 * day
 
 data Repair { opened: Moment, closed: Moment? }
 
@@ -17,7 +17,7 @@ fn repairs() -> List<Repair> {
     if n / 14 == 6 { continue }
     opened = first_day + 12h * n
     closed = opened + day * (1 + n * n % 11)
-    rows.push(Repair { opened, closed: if closed < today { closed } else { none } })
+    rows.push(Repair { opened, closed: if closed < exported_at { closed } else { none } })
   }
 
   rows
@@ -46,7 +46,7 @@ fn main() {
     min_training: 20,
   }
 
-  folds = walkforward.split(items, plan, as_of: today)
+  folds = walkforward.split(items, plan, as_of: exported_at)
 
   for fold in folds.usable {
     error = mean_error(fold, rows).to_fixed(2)

@@ -1,7 +1,7 @@
 // The mistakes in a caller's data that README.md warns of: what each does, and that its advice
 // mends it.
 
-import walkforward { Fold, Item, Plan, Purged, Splitter }
+import walkforward { Fold, Item, Plan, Purged, Shortage, Splitter, Status }
 
 const day = 24h
 
@@ -52,4 +52,23 @@ test "dates that are given that way keep the whole gap" (rows: List<TrueTimes>, 
       expect fold.window.test.start - truly_known >= 1h * gap
     }
   }
+}
+
+test "an as_of later than the export makes a half-filled fold look complete" {
+  items = fortnight(0s, day)
+  folds = folds_of(items[..7], plan, on(7))
+  expect folds.size == 1 and folds[0].status == :test_period_open and folds[0].test == [6]
+
+  later = folds_of(items[..7], plan, on(14))
+  too_small = Status.too_small(Shortage { training: 0, test: 1 })
+  expect later[0].status == :usable and later[0].test == [6]
+  expect later[1..4].all(fold => fold.status == too_small)
+}
+
+test "an as_of later than the export makes an open item overdue too soon" {
+  var items = fortnight(0s, day)
+  items[6].known = none
+  with_deadline = Plan { ..plan, deadline: 3 * day }
+  expect folds_of(items[..7], with_deadline, on(7))[0].overdue.is_empty()
+  expect folds_of(items[..7], with_deadline, on(14))[0].overdue == [6]
 }
