@@ -39,4 +39,3 @@ Should a small fold be `:too_small` at once even with a `deadline`? For now it's
 - A complete fold is `:too_many_overdue` if more than `max_overdue` percent of the items that began in its test period are overdue, unless it's too small. The default is 100.
 - A deadline changes training sets only if `mature_training` is on. An item that would otherwise be trained on is then purged as `:not_mature` if its deadline falls after the end of the training period, or else as `:missed_deadline` if its outcome was late.
 - After a negative gap, a plan is refused for a negative deadline, then for a `max_overdue` outside 0 to 100, and then for `mature_training` with no deadline. A `max_overdue` with no deadline is accepted, and has no effect.
-- Lengths are fixed Durations, so periods don't follow calendar months or changes of the clocks.

@@ -57,6 +57,8 @@ The package can't warn you of any of these.
 
 **Pass the time of your export as `as_of`, and not today's date.** An `as_of` later than the export makes half-filled folds look complete. With a deadline, it also makes open items overdue too soon.
 
+**Give all local dates at one fixed offset, such as UTC.** Periods have fixed lengths, and follow neither the clocks nor calendar months. So once the clocks change, an item at local midnight can land in the wrong day's fold. Give 1 July as midnight UTC on 1 July, as `date.start_of_day()` does, and put `start` and `as_of` on that same clock.
+
 ### The plan
 | Field | Meaning |
 |-|-|
@@ -211,7 +213,7 @@ These are only tested:
 - That a complete fold keeps the same items if later ones are added at the front of the list. Their positions move, of course.
 - The wording of each refusal's message, and the defaults of `start`, `as_of`, `min_training`, `min_test`, `deadline`, `max_overdue` and `mature_training`.
 - The demo, and the three examples on this page, which test/readme.sh runs in a new project.
-- That giving dates as advised above keeps the whole gap.
+- That giving dates as advised above keeps the whole gap, and keeps each item in its own day's fold.
 - That a program that says `must not panic` can be released. test/release.sh releases three in a new project, one of which calls every function with any items and plan, and any fold number in range.
 - That a million items are split within 30 s of CPU time. It takes a second or two.
 

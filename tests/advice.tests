@@ -72,3 +72,14 @@ test "an as_of later than the export makes an open item overdue too soon" {
   expect folds_of(items[..7], with_deadline, on(7))[0].overdue.is_empty()
   expect folds_of(items[..7], with_deadline, on(14))[0].overdue == [6]
 }
+
+fn usable_test_sets(items: [Item]) -> List<List<Size>> {
+  walkforward.split(items, plan, on(14)).usable.map(fold => fold.test)
+}
+
+test "a change of the clocks moves items between folds, unless their offset is fixed" {
+  fixed = fortnight(0s, day)
+  forward = fortnight(-1h, day - 1h)
+  expect usable_test_sets(fixed[..7] + forward[7..]) == [[6, 7, 8], [9, 10], [11, 12], [13]]
+  expect usable_test_sets(fixed) == [[6, 7], [8, 9], [10, 11], [12, 13]]
+}
