@@ -59,6 +59,8 @@ The package can't warn you of any of these.
 
 **Give all local dates at one fixed offset, such as UTC.** Periods have fixed lengths, and follow neither the clocks nor calendar months. So once the clocks change, an item at local midnight can land in the wrong day's fold. Give 1 July as midnight UTC on 1 July, as `date.start_of_day()` does, and put `start` and `as_of` on that same clock.
 
+**Check that all the folds will fit in memory.** `split` takes about 8 bytes × the number of folds × the items in an average fold, which can be gigabytes on clean data. If that's more than you can spare, [make the folds one at a time](#many-large-folds).
+
 ### The plan
 | Field | Meaning |
 |-|-|
@@ -166,7 +168,12 @@ test on [8, 9], leaving out []
 | `:past_end_of_time` | A test period that started at the time that the data reaches would end past the range of a Moment. An empty list is only refused for this if both `start` and `as_of` are given. |
 
 ### Many large folds
-`split` holds all the folds in memory. A `Splitter` takes the same arguments, and makes them one at a time. It sorts the items once, and then a fold takes time in proportion to its size.
+`split` holds all the folds in memory. **A million items over five years took 6.7 GiB,** with training that expands from a year, and a test length, step and gap of a day. That's 1,461 folds of 600,000 items on average, at 8 bytes each.
+- There's about one fold for each step after the first training period, so half the step takes twice the memory.
+- A rolling fold has about the items of one training period and one test period. With expanding training, the average fold has half of all your items or more, if they're spread evenly.
+- A purged item takes about three times as much as any other, and each fold takes about 170 bytes, even if it's empty.
+
+A `Splitter` takes the same arguments, and makes the folds one at a time. It made those 1,461 in 50 MiB. It sorts the items once, and then a fold takes time in proportion to its size.
 
 ```stet
 splitter = walkforward.Splitter(items, plan, as_of: exported_at)
