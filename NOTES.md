@@ -1,8 +1,5 @@
 # Notes
 
-## Open question
-Should a small fold be `:too_small` at once even with a `deadline`? For now it's `:outcomes_pending` while it waits for an item whose deadline can pass. That item could still move from `test` to `overdue` and add to the shortage, so calling the fold complete would break rule 3. By rule 9, an on-time outcome dated after `as_of` has to be treated like a missing one. To report such a fold sooner, rule 3 would have to let a too-small fold's `test`, `overdue` and shortage change.
-
 ## Rules that must always hold
 1. I never train on an outcome that became known later than the safety gap before the test period.
 2. Items that began at the same time are never split between training and test.
@@ -31,8 +28,8 @@ Should a small fold be `:too_small` at once even with a `deadline`? For now it's
 - A stretch of time with no items still has its folds, which are too small.
 - If the data doesn't reach the first test period, there are no folds, and that isn't a failure. An empty list has none either, unless both `start` and `as_of` are given.
 - A fold's size is judged as soon as the data reaches the end of its test period, and no sooner, even if its training set is already short. If it's short, it's `:too_small` and complete, even if test outcomes are missing or dated after `as_of`. The items that are waiting stay in `test`, and count toward `min_test`.
-- The exception is a small fold that's waiting for an item whose deadline can pass. It's `:outcomes_pending` until each such item has its outcome or is overdue.
-- A fold that's incomplete isn't judged for its share of overdue items.
+- The exception is a small fold that's waiting for an item whose deadline can pass. It's `:outcomes_pending` until each such item has its outcome or is overdue, since one that became overdue would change a complete fold (rule 3).
+- A fold that's incomplete isn't judged for its share of overdue items. One that already has too many goes on waiting for its other test items, for the same reason.
 - With no `deadline`, a test item that never gets an outcome keeps a fold that's large enough incomplete, until the caller removes it.
 - An item's deadline falls the plan's `deadline` after it began, and an outcome dated no later than that is on time. The length may be zero. A deadline beyond the end of time never passes. Nor does one within a test length of it, since data that reached past it would be refused.
 - An item in a test period is overdue once the data reaches past its deadline with no on-time outcome. It then moves from `test` to `overdue`, even in an incomplete fold, and doesn't count toward `min_test`. Until then its fold waits, whether the outcome is late or missing.

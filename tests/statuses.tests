@@ -302,6 +302,13 @@ test "a small fold waits for an item that could become overdue, since that would
     == (:too_small(Shortage { training: 0, test: 2 }), [7], [6])
 }
 
+test "a fold that already has too many overdue items waits for another that could join them" {
+  items = quick_with_open(6, 7)
+  strict = Plan { ..with_deadline, max_overdue: 0 }
+  expect test_side(folds_of(items, strict, on(10))[0]) == (:outcomes_pending, [7], [6])
+  expect test_side(folds_of(items, strict, on(10) + 1us)[0]) == (one_test_item_short, [], [6, 7])
+}
+
 test "a small fold with a deadline waits for an on-time outcome, as it would have on that date" {
   items = quick_except(6, on(9))
   needs_three = Plan { ..with_deadline, min_test: 3 }
