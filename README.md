@@ -221,7 +221,7 @@ These are only tested:
 - The wording of each refusal's message, and the defaults of `start`, `as_of`, `min_training`, `min_test`, `deadline`, `max_overdue` and `mature_training`.
 - The demo, and the three examples on this page, which test/readme.sh runs in a new project.
 - That giving dates as advised above keeps the whole gap, and keeps each item in its own day's fold.
-- That a program that says `must not panic` can be released. test/release.sh releases three in a new project, one of which calls every function with any items and plan, and any fold number in range.
+- That a program that says `must not panic` can be released. test/release.sh releases three in a new project, one of which calls every public function with any items and plan, and any fold number in range.
 - That a million items are split within 30 s of CPU time. It takes a second or two.
 
 The tests also compare the package with a slow model. That a fold number is in range is checked on every call of `fold`, which panics if it isn't.

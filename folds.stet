@@ -67,7 +67,7 @@ fn Item.holds_up(self, status: Status, plan: Plan, as_of: Moment?) -> Bool {
 // Divides the items that began in the test period into those that are tested on and those that are
 // overdue when the data reaches `end`.
 fn Timeline.divide_test(self, window: Window, plan: Plan, end: Moment) -> (List<Size>, List<Size>) {
-  require window.test.start <= window.test.end
+  proved require window.test.start <= window.test.end
   claim is_test_set(result.0, window, @items, plan, end)
   claim is_overdue_set(result.1, window, @items, plan, end)
 

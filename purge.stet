@@ -29,7 +29,7 @@ fn Window.reason_to_purge(self, item: Item, plan: Plan) -> Reason? {
 // Divides the items that began in the training period or the gap into those that can be trained on
 // and those that are purged.
 fn Timeline.divide_past(self, window: Window, plan: Plan) -> (List<Size>, List<Purged>) {
-  require window.training.start <= window.training.end <= window.test.start
+  proved require window.training.start <= window.training.end <= window.test.start
   claim is_training_set(result.0, window, @items, plan)
   claim is_purged_set(result.1, window, @items, plan)
 

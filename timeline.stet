@@ -50,7 +50,7 @@ fn Timeline.latest(self) -> Moment? {
 
 // The positions of the items that began in a period, in order of time.
 fn Timeline.within(self, period: Period) -> [Size] {
-  require period.start <= period.end
+  proved require period.start <= period.end
   claim is_in_order(result, @items)
   claim every position, item in @items { result.has(position) == period.has(item.began) }
 

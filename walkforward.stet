@@ -3,8 +3,8 @@
 
 pub module
 
-// A caller with this line proves our guards again, and is refused if a function with one has a
-// `proved require`, or calls one that does. So write a plain `require`, which this line proves too.
+// A caller with this line proves our guards again, and can't rely on a `proved require` whose
+// condition calls a function. So write that as a plain `require`, which this line proves too.
 must not panic
 
 part schedule, timeline, deadline, purge, folds, refusals, promises, replay
