@@ -1,44 +1,36 @@
-const day = 24h
-
-fn on(days: Int) -> Moment { Moment.epoch() + day * days }
-
-fn period(start: Int, end: Int) -> Period { Period { start: on(start), end: on(end) } }
-
-// Its first fold trains on days 0 to 9, skips 10 and 11, and tests on 12 to 16.
-const rolling = Plan { training: :rolling(10 * day), test: 5 * day, step: 5 * day, gap: 2 * day }
-const expanding = Plan { ..rolling, training: :expanding(10 * day) }
-
-const first_moment = Moment.epoch() - (1 << 59) * 1us
-const last_moment = Moment.epoch() + (1 << 59) * 1us
+import ./tests/helpers {
+  daily, day, first_moment, item, last_moment, long_expanding, long_plan, numbers, on, open_item,
+  period,
+}
 
 test "a rolling training period moves by the step" {
-  schedule = Schedule(rolling, on(0), on(30))
+  schedule = Schedule(long_plan, on(0), on(30))
   expect schedule.window(0) == Window { training: period(0, 10), test: period(12, 17) }
   expect schedule.window(3) == Window { training: period(15, 25), test: period(27, 32) }
 }
 
 test "an expanding training period grows by the step" {
-  schedule = Schedule(expanding, on(0), on(30))
+  schedule = Schedule(long_expanding, on(0), on(30))
   expect schedule.window(0) == Window { training: period(0, 10), test: period(12, 17) }
   expect schedule.window(3) == Window { training: period(0, 25), test: period(27, 32) }
 }
 
 test "there's a window for each test period that has begun" {
-  expect Schedule(rolling, on(0), on(-5)).count() == 0
-  expect Schedule(rolling, on(0), on(12) - 1us).count() == 0
-  expect Schedule(rolling, on(0), on(12)).count() == 1
-  expect Schedule(rolling, on(0), on(17) - 1us).count() == 1
-  expect Schedule(rolling, on(0), on(17)).count() == 2
+  expect Schedule(long_plan, on(0), on(-5)).count() == 0
+  expect Schedule(long_plan, on(0), on(12) - 1us).count() == 0
+  expect Schedule(long_plan, on(0), on(12)).count() == 1
+  expect Schedule(long_plan, on(0), on(17) - 1us).count() == 1
+  expect Schedule(long_plan, on(0), on(17)).count() == 2
 }
 
 test "a plan with an impossible length is refused" {
   bad = each(0s, -1us)
   training = each(Training.rolling(bad), Training.expanding(bad))
-  expect Plan { ..rolling, training }.check() fails :training_not_positive
-  expect Plan { ..rolling, test: bad }.check() fails :test_not_positive
-  expect Plan { ..rolling, step: bad }.check() fails :step_not_positive
-  expect Plan { ..rolling, gap: -1us }.check() fails :gap_negative
-  Plan { ..rolling, gap: 0s }.check()
+  expect Plan { ..long_plan, training }.check() fails :training_not_positive
+  expect Plan { ..long_plan, test: bad }.check() fails :test_not_positive
+  expect Plan { ..long_plan, step: bad }.check() fails :step_not_positive
+  expect Plan { ..long_plan, gap: -1us }.check() fails :gap_negative
+  Plan { ..long_plan, gap: 0s }.check()
 }
 
 test "windows are exact from one end of time to the other" {
@@ -52,10 +44,6 @@ test "windows are exact from one end of time to the other" {
 
   expect Schedule(finest, first_moment, last_moment) fails :past_end_of_time
 }
-
-fn item(began: Int, known: Int) -> Item { Item { began: on(began), known: on(known) } }
-
-fn open_item(began: Int) -> Item { Item { began: on(began), known: none } }
 
 test "items are found in order of time, and ties keep the caller's order" {
   timeline = Timeline([item(5, 9), item(3, 3), open_item(5), item(7, 7), item(2, 8), item(5, 5)])
@@ -73,7 +61,7 @@ test "an outcome that's known before its item began is refused" {
 const first_window = Window { training: period(0, 10), test: period(12, 17) }
 
 fn reason_for(began: Moment, known: Moment?) -> Reason? {
-  first_window.reason_to_purge(Item { began, known }, rolling)
+  first_window.reason_to_purge(Item { began, known }, long_plan)
 }
 
 test "an outcome has to be known one gap before the test period" {
@@ -92,7 +80,7 @@ test "an item that began in the gap is purged, whenever its outcome came" {
 
 test "only items from the training period and the gap are trained on or purged" {
   items = [item(11, 11), item(9, 9), item(-1, 99), item(2, 14), item(0, 1), item(12, 12)]
-  (training, purged) = Timeline(items).divide_past(first_window, rolling)
+  (training, purged) = Timeline(items).divide_past(first_window, long_plan)
   expect training == [4, 1]
   expect purged == [
     Purged { position: 3, reason: :unknown_at_test_start },
@@ -100,14 +88,11 @@ test "only items from the training period and the gap are trained on or purged" 
   ]
 }
 
-// One item a day from day 0, whose outcome is known a day later.
-fn daily(count: Size) -> List<Item> { List.filled_by(count, began => item(began, began + 1)) }
-
 test "a fold has its sets, and what was purged" {
   var items = daily(18)
   items[4].known = on(11)
   items[6].known = on(40)
-  expect Splitter(items, rolling).fold(0) == Fold {
+  expect Splitter(items, long_plan).fold(0) == Fold {
     number: 0,
     window: first_window,
     training: [0, 1, 2, 3, 5, 7, 8, 9],
@@ -126,28 +111,28 @@ test "a fold has its sets, and what was purged" {
 test "an item that was purged is trained on once its outcome is old enough" {
   var items = daily(23)
   items[6].known = on(14)
-  splitter = Splitter(items, expanding)
+  splitter = Splitter(items, long_expanding)
   expect not splitter.fold(0).training.has(6) and splitter.fold(1).training.has(6)
 }
 
 test "a test period is open until an item or the caller says that it's over" {
-  expect Splitter(daily(17), rolling).fold(0).status == :test_period_open
-  expect Splitter(daily(18), rolling).fold(0).status == :usable
-  expect Splitter(daily(17), rolling, as_of: on(17)).fold(0).status == :usable
-  expect Splitter(daily(99), rolling, as_of: on(17) - 1us).fold(0).status == :test_period_open
+  expect Splitter(daily(17), long_plan).fold(0).status == :test_period_open
+  expect Splitter(daily(18), long_plan).fold(0).status == :usable
+  expect Splitter(daily(17), long_plan, as_of: on(17)).fold(0).status == :usable
+  expect Splitter(daily(99), long_plan, as_of: on(17) - 1us).fold(0).status == :test_period_open
 }
 
 test "a fold waits for the outcomes of its test items" {
   var items = daily(18)
   items[16].known = none
-  fold = Splitter(items, rolling).fold(0)
+  fold = Splitter(items, long_plan).fold(0)
   expect fold.status == :outcomes_pending and fold.test.has(16) and not fold.is_complete()
 }
 
 fn status_needing(min_training: Size, min_test: Size) -> Status {
   var items = daily(18)
   items[3].known = none
-  Splitter(items, Plan { ..rolling, min_training, min_test }).fold(0).status
+  Splitter(items, Plan { ..long_plan, min_training, min_test }).fold(0).status
 }
 
 test "a fold's size is judged after purging" {
@@ -158,25 +143,25 @@ test "a fold's size is judged after purging" {
 }
 
 test "a plan's start leaves out the items before it" {
-  fold = Splitter(daily(30), Plan { ..expanding, start: on(7) }).fold(0)
+  fold = Splitter(daily(30), Plan { ..long_expanding, start: on(7) }).fold(0)
   expect fold.window == Window { training: period(7, 17), test: period(19, 24) }
   expect fold.training.first() == 7
 }
 
 test "with no items there are no folds, unless both ends are given" {
-  anchored = Plan { ..rolling, start: on(0) }
-  expect Splitter([], rolling, as_of: on(17)).fold_count() == 0
+  anchored = Plan { ..long_plan, start: on(0) }
+  expect Splitter([], long_plan, as_of: on(17)).fold_count() == 0
   expect Splitter([], anchored).fold_count() == 0
   status = Splitter([], anchored, as_of: on(17)).fold(0).status
   expect status == :too_small(Shortage { training: 1, test: 1 })
-  expect Splitter([], Plan { ..rolling, step: 0s }) fails :step_not_positive
+  expect Splitter([], Plan { ..long_plan, step: 0s }) fails :step_not_positive
 }
 
 test "one item dated far ahead closes every test period before it, unless as_of is given" {
   items = daily(14) + [item(36_500, 36_500)]
-  fold = Splitter(items, rolling).fold(0)
+  fold = Splitter(items, long_plan).fold(0)
   expect fold.status == :usable and fold.test == [12, 13]
-  expect split(items, rolling, as_of: on(14)) == split(daily(14), rolling)
+  expect split(items, long_plan, as_of: on(14)) == split(daily(14), long_plan)
 }
 
 test "one item dated far back makes a fold for every step since, unless start is given" {
@@ -189,37 +174,35 @@ test "one item dated far back makes a fold for every step since, unless start is
 test "an outcome dated after as_of isn't known yet" {
   var items = daily(17)
   items[16].known = on(40)
-  expect Splitter(items, rolling, as_of: on(17)).fold(0).status == :outcomes_pending
+  expect Splitter(items, long_plan, as_of: on(17)).fold(0).status == :outcomes_pending
 }
-
-fn numbers(folds: [Fold]) -> List<Int> { folds.map(fold => fold.number) }
 
 test "split sorts the folds into usable, too small and incomplete" {
   var items = daily(35)
   items[23].known = none
   items.remove_range(17, 22)
-  folds = split(items, rolling)
+  folds = split(items, long_plan)
   expect numbers(folds.usable) == [0, 3]
   expect numbers(folds.too_small) == [1]
   expect numbers(folds.incomplete) == [2, 4]
 }
 
 test "data that doesn't reach a test period gives no folds" {
-  expect split(daily(each(0, 1, 12)), rolling)
+  expect split(daily(each(0, 1, 12)), long_plan)
     == Split { usable: [], too_small: [], incomplete: [], too_many_overdue: [] }
 }
 
 test "a step may differ from the test length" {
-  overlapping = split(daily(20), Plan { ..rolling, test: 3 * day, step: 2 * day })
+  overlapping = split(daily(20), Plan { ..long_plan, test: 3 * day, step: 2 * day })
   expect overlapping.usable.map(fold => fold.test) == [[12, 13, 14], [14, 15, 16], [16, 17, 18]]
 
-  spaced = split(daily(20), Plan { ..rolling, test: 2 * day, step: 5 * day })
+  spaced = split(daily(20), Plan { ..long_plan, test: 2 * day, step: 5 * day })
   expect spaced.usable.map(fold => fold.test) == [[12, 13], [17, 18]]
 }
 
 test "with no gap, items that began at the boundary are all tested" {
   items = [item(10, 10), item(0, 10), item(10, 12), item(10, 10), item(15, 15)]
-  fold = split(items, Plan { ..rolling, gap: 0s }).usable[0]
+  fold = split(items, Plan { ..long_plan, gap: 0s }).usable[0]
   expect fold.training == [1] and fold.test == [0, 2, 3] and fold.purged.is_empty()
 }
 
@@ -275,7 +258,7 @@ test message {
 test "later data leaves a complete fold as it was" {
   var items = daily(18)
   items[5].known = none
-  plan = each(rolling, expanding)
+  plan = each(long_plan, long_expanding)
   before = split(items, plan)
 
   // The new item ties with the latest one, right at the end of the first test period.
@@ -286,7 +269,7 @@ test "later data leaves a complete fold as it was" {
 }
 
 test "a record that arrives late changes the fold it falls in, and not an earlier one" {
-  plan = each(rolling, expanding)
+  plan = each(long_plan, long_expanding)
   before = split(daily(23), plan)
   after = split(daily(23) + [item(17, 18)], plan)
   expect after.usable[0] == before.usable[0]
@@ -297,7 +280,7 @@ test "a record that arrives late changes the fold it falls in, and not an earlie
 test "an as_of before one of a fold's test outcomes is a replay for that fold alone" {
   var items = daily(23)
   items[16].known = on(40)
-  plan = each(rolling, expanding)
+  plan = each(long_plan, long_expanding)
   before = split(items, plan, as_of: each(none, some(on(40))))
   replayed = split(items, plan, as_of: on(40) - 1us)
   expect numbers(before.usable)[..2] == [0, 1]
@@ -309,7 +292,7 @@ test "an as_of before one of a fold's test outcomes is a replay for that fold al
 test "a fold that was waiting for an outcome becomes usable" {
   var items = daily(18)
   items[16].known = none
-  expect split(items, rolling).usable.is_empty()
+  expect split(items, long_plan).usable.is_empty()
   items[16].known = on(20)
-  expect numbers(split(items, rolling).usable) == [0]
+  expect numbers(split(items, long_plan).usable) == [0]
 }

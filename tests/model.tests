@@ -1,7 +1,8 @@
 // Compares the package, as a user sees it, with a slow model that counts in whole hours and looks
 // at every item for every fold.
 
-import walkforward { Fold, Item, Period, Plan, Purged, Shortage, Split, Splitter, Status, Window }
+import walkforward { Fold, Item, Period, Plan, Purged, Shortage, Splitter, Status, Window }
+import ./helpers { folds_of }
 
 // The ranges are small, so that times often tie and land on boundaries.
 type Hour = Int where -3 <= it <= 14
@@ -134,18 +135,9 @@ fn model_fold(
 }
 
 test "the folds are the model's" (rows: List<Row>, settings: Settings, as_of: Hour?) {
-  expected = model(rows, settings, as_of)
   items = rows.map(row => row.item())
-  now = as_of.map(hour => at(hour))
-  expect walkforward.split(items, settings.plan(), now) == Split {
-    usable: expected.filter(fold => fold.status is :usable),
-    too_small: expected.filter(fold => fold.status is :too_small(_)),
-    incomplete: expected.filter(fold => fold.status is :test_period_open | :outcomes_pending),
-    too_many_overdue: expected.filter(fold => fold.status is :too_many_overdue),
-  }
-
-  splitter = Splitter(items, settings.plan(), now)
-  expect List.filled_by(Size(splitter.fold_count()), number => splitter.fold(number)) == expected
+  folds = folds_of(items, settings.plan(), as_of.map(hour => at(hour)))
+  expect folds == model(rows, settings, as_of)
 }
 
 // What someone who kept records would have had just before an hour.

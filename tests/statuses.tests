@@ -1,79 +1,54 @@
 // Worked examples of which folds can be used, as a user sees them from `split` and a Splitter.
 
-import walkforward { Fold, Item, Plan, Purged, Shortage, Split, Splitter, Status }
-
-const day = 24h
-
-fn on(days: Int) -> Moment { Moment.epoch() + day * days }
-
-// Fold 0 tests days 6 and 7, fold 1 days 8 and 9, and so on.
-const plan = Plan { training: :rolling(5 * day), test: 2 * day, step: 2 * day, gap: day }
-
-// One item a day on days 0 to 13, each known three days after it began.
-fn fortnight() -> List<Item> {
-  List.filled_by(14, n => Item { began: on(n), known: on(n + 3) })
+import walkforward { Item, Plan, Purged, Shortage, Splitter, Status }
+import ./helpers {
+  all_of_time, daily, day, folds_of, fortnight_except, last_day_of_9999, last_moment, on,
+  one_test_item_short, one_training_item_short, short_plan, short_with_deadline, statuses,
+  test_side,
 }
-
-// A Splitter's folds, once `split` has given the same ones.
-fn folds_of(items: [Item], asked: Plan, as_of: Moment?) -> List<Fold> {
-  splitter = Splitter(items, asked, as_of)
-  folds = List.filled_by(Size(splitter.fold_count()), number => splitter.fold(number))
-  expect walkforward.split(items, asked, as_of) == Split {
-    usable: folds.filter(fold => fold.status is :usable),
-    too_small: folds.filter(fold => fold.status is :too_small(_)),
-    incomplete: folds.filter(fold => fold.status is :test_period_open | :outcomes_pending),
-    too_many_overdue: folds.filter(fold => fold.status is :too_many_overdue),
-  }
-
-  folds
-}
-
-fn statuses(folds: [Fold]) -> List<Status> { folds.map(fold => fold.status) }
-
-const one_test_item_short = Status.too_small(Shortage { training: 0, test: 1 })
 
 test "an outcome dated at as_of is known, and one dated after it isn't" {
-  folds = folds_of(fortnight(), plan, on(14))
+  folds = folds_of(daily(14, wait: 3 * day), short_plan, on(14))
   expect statuses(folds) == [:usable, :usable, :usable, :outcomes_pending, :test_period_open]
   expect folds[3].training == [6, 7, 8] and folds[3].test == [12, 13]
 }
 
 test "an outcome dated a microsecond after as_of isn't known" {
-  folds = folds_of(fortnight(), plan, on(14) - 1us)
+  folds = folds_of(daily(14, wait: 3 * day), short_plan, on(14) - 1us)
   expect statuses(folds) == [:usable, :usable, :outcomes_pending, :test_period_open]
 }
 
 test "a fold is usable once as_of reaches its last outcome" {
-  folds = folds_of(fortnight(), plan, on(16))
+  folds = folds_of(daily(14, wait: 3 * day), short_plan, on(16))
   expect statuses(folds)
     == [:usable, :usable, :usable, :usable, one_test_item_short, :test_period_open]
 }
 
 test "without as_of, an outcome counts even if it comes after the latest item began" {
-  folds = folds_of(fortnight(), plan, none)
+  folds = folds_of(daily(14, wait: 3 * day), short_plan, none)
   expect statuses(folds) == [:usable, :usable, :usable, :test_period_open]
 }
 
 test "an outcome dated 31 December 9999 is the same as none" {
-  var items = fortnight()
-  items[6].known = on(2_932_896)
-  folds = folds_of(items, plan, on(14))
+  var items = daily(14, wait: 3 * day)
+  items[6].known = last_day_of_9999
+  folds = folds_of(items, short_plan, on(14))
   expect statuses(folds)
     == [:outcomes_pending, :usable, :usable, :outcomes_pending, :test_period_open]
   expect folds[2].training == [4, 5]
   expect folds[2].purged.has(Purged { position: 6, reason: :unknown_at_test_start })
 
   items[6].known = none
-  expect folds_of(items, plan, on(14)) == folds
+  expect folds_of(items, short_plan, on(14)) == folds
 }
 
 test "a fold with an outcome after as_of is judged for size" {
-  folds = folds_of(fortnight(), Plan { ..plan, min_test: 3 }, on(14))
+  folds = folds_of(daily(14, wait: 3 * day), Plan { ..short_plan, min_test: 3 }, on(14))
   expect statuses(folds) == List.filled(4, one_test_item_short) + [:test_period_open]
 }
 
 test "an open test period lists the items that began after as_of" {
-  folds = folds_of(fortnight(), plan, on(12))
+  folds = folds_of(daily(14, wait: 3 * day), short_plan, on(12))
   expect folds[3].status == :test_period_open and folds[3].test == [12, 13]
 }
 
@@ -89,135 +64,122 @@ test "a gap of 45 days is accepted" {
 }
 
 test "a plan may ask for 200,000 training items" {
-  folds = folds_of(fortnight(), Plan { ..plan, min_training: 200_000 }, on(14))
+  folds = folds_of(daily(14, wait: 3 * day), Plan { ..short_plan, min_training: 200_000 }, on(14))
   too_small = Status.too_small(Shortage { training: 199_997, test: 0 })
   expect statuses(folds) == List.filled(4, too_small) + [:test_period_open]
 }
 
-const with_deadline = Plan { ..plan, deadline: 3 * day }
-
-// One item a day on days 0 to 13, each known the next day, except for the one at `position`.
-fn quick_except(position: Size, known: Moment?) -> List<Item> {
-  List.filled_by(14, n => Item {
-    began: on(n),
-    known: if n == position { known } else { on(n + 1) },
-  })
-}
-
-fn test_side(fold: Fold) -> (Status, List<Size>, List<Size>) {
-  (fold.status, fold.test, fold.overdue)
-}
-
 test "an item with no outcome by its deadline is overdue, and doesn't hold its fold up" {
-  folds = folds_of(quick_except(6, none), with_deadline, on(14))
+  folds = folds_of(fortnight_except([6], none), short_with_deadline, on(14))
   expect test_side(folds[0]) == (:usable, [7], [6])
   expect folds[0].training == [0, 1, 2, 3, 4]
   expect folds[0].purged == [Purged { position: 5, reason: :began_in_gap }]
 
-  late = quick_except(6, each(on(9) + 1us, on(2_932_896)))
-  expect folds_of(late, with_deadline, on(14))[0] == folds[0]
+  late = fortnight_except([6], each(on(9) + 1us, last_day_of_9999))
+  expect folds_of(late, short_with_deadline, on(14))[0] == folds[0]
 }
 
 test "an outcome dated exactly at the deadline is on time" {
-  folds = folds_of(quick_except(6, on(9)), with_deadline, on(14))
+  folds = folds_of(fortnight_except([6], on(9)), short_with_deadline, on(14))
   expect test_side(folds[0]) == (:usable, [6, 7], [])
 }
 
 test "an item isn't overdue until the data reaches past its deadline" {
-  items = quick_except(6, each(none, some(on(9) + 1us)))
-  expect test_side(folds_of(items, with_deadline, on(9))[0]) == (:outcomes_pending, [6, 7], [])
-  expect test_side(folds_of(items, with_deadline, on(9) + 1us)[0]) == (:usable, [7], [6])
+  items = fortnight_except([6], each(none, some(on(9) + 1us)))
+  expect test_side(folds_of(items, short_with_deadline, on(9))[0])
+    == (:outcomes_pending, [6, 7], [])
+  expect test_side(folds_of(items, short_with_deadline, on(9) + 1us)[0]) == (:usable, [7], [6])
 }
 
 test "without as_of, a late outcome keeps its fold waiting, and an on-time one counts" {
-  late = folds_of(quick_except(11, on(15)), with_deadline, none)
+  late = folds_of(fortnight_except([11], on(15)), short_with_deadline, none)
   expect test_side(late[2]) == (:outcomes_pending, [10, 11], [])
 
-  on_time = folds_of(quick_except(11, on(14)), with_deadline, none)
+  on_time = folds_of(fortnight_except([11], on(14)), short_with_deadline, none)
   expect test_side(on_time[2]) == (:usable, [10, 11], [])
 }
 
 test "an on-time outcome dated after as_of keeps its fold waiting" {
-  folds = folds_of(quick_except(7, on(10)), with_deadline, on(10) - 1us)
+  folds = folds_of(fortnight_except([7], on(10)), short_with_deadline, on(10) - 1us)
   expect test_side(folds[0]) == (:outcomes_pending, [6, 7], [])
 }
 
 test "a deadline of zero only takes outcomes that are known at once" {
-  folds = folds_of(quick_except(7, on(7)), Plan { ..plan, deadline: 0s }, on(14))
+  folds = folds_of(fortnight_except([7], on(7)), Plan { ..short_plan, deadline: 0s }, on(14))
   expect test_side(folds[0]) == (:usable, [7], [6])
   expect test_side(folds[1]) == (one_test_item_short, [], [8, 9])
   expect test_side(folds[2]) == (one_test_item_short, [], [10, 11])
   expect test_side(folds[3]) == (one_test_item_short, [], [12, 13])
 }
 
-const longest = (1 << 60) * 1us
-
 test "a deadline beyond the end of time never passes" {
-  items = quick_except(6, none)
-  folds = folds_of(items, Plan { ..plan, deadline: longest }, on(14))
-  expect folds == folds_of(items, plan, on(14))
+  items = fortnight_except([6], none)
+  folds = folds_of(items, Plan { ..short_plan, deadline: all_of_time }, on(14))
+  expect folds == folds_of(items, short_plan, on(14))
   expect folds[0].status == :outcomes_pending
 }
 
 test "a negative deadline is refused, even with no items" {
-  negative = Plan { ..plan, deadline: -1us, max_overdue: each(100, 101) }
+  negative = Plan { ..short_plan, deadline: -1us, max_overdue: each(100, 101) }
   expect walkforward.split([], negative, on(14)) fails :deadline_negative
   expect Splitter([], negative, on(14)) fails :deadline_negative
   expect walkforward.split([], Plan { ..negative, gap: -1us }, on(14)) fails :gap_negative
 }
 
 test "a fold with more than max_overdue percent overdue is complete, but isn't usable" {
-  items = quick_except(6, none)
-  expect folds_of(items, Plan { ..with_deadline, max_overdue: 50 }, on(14))[0].status == :usable
+  items = fortnight_except([6], none)
+  expect folds_of(items, Plan { ..short_with_deadline, max_overdue: 50 }, on(14))[0].status
+    == :usable
 
-  folds = folds_of(items, Plan { ..with_deadline, max_overdue: 49 }, on(14))
+  folds = folds_of(items, Plan { ..short_with_deadline, max_overdue: 49 }, on(14))
   expect statuses(folds) == [:too_many_overdue, :usable, :usable, :usable, :test_period_open]
   expect folds[0].is_complete()
 }
 
 test "the overdue share isn't rounded" {
-  items = quick_except(6, none)
-  three_days = Plan { ..with_deadline, test: 3 * day }
+  items = fortnight_except([6], none)
+  three_days = Plan { ..short_with_deadline, test: 3 * day }
   expect folds_of(items, Plan { ..three_days, max_overdue: 33 }, on(14))[0].status
     == :too_many_overdue
   expect folds_of(items, Plan { ..three_days, max_overdue: 34 }, on(14))[0].status == :usable
 }
 
 test "by default, all of a fold's items may be overdue" {
-  folds = folds_of(fortnight(), Plan { ..plan, deadline: 0s, min_test: 0 }, on(14))
+  folds =
+    folds_of(daily(14, wait: 3 * day), Plan { ..short_plan, deadline: 0s, min_test: 0 }, on(14))
   expect test_side(folds[0]) == (:usable, [], [6, 7])
 }
 
 test "a fold that's also too small is reported as too small" {
-  strict = Plan { ..with_deadline, max_overdue: 49, min_test: 2 }
-  expect folds_of(quick_except(6, none), strict, on(14))[0].status == one_test_item_short
+  strict = Plan { ..short_with_deadline, max_overdue: 49, min_test: 2 }
+  expect folds_of(fortnight_except([6], none), strict, on(14))[0].status == one_test_item_short
 }
 
 test "an incomplete fold lists its overdue items, and isn't judged for them" {
-  strict = Plan { ..with_deadline, test: 6 * day, max_overdue: 0 }
-  folds = folds_of(quick_except(6, none), strict, on(10))
+  strict = Plan { ..short_with_deadline, test: 6 * day, max_overdue: 0 }
+  folds = folds_of(fortnight_except([6], none), strict, on(10))
   expect test_side(folds[0]) == (:test_period_open, [7, 8, 9, 10, 11], [6])
 }
 
 test "max_overdue has to be from 0 to 100, and needs no deadline" {
-  outside = Plan { ..plan, max_overdue: each(-1, 101), mature_training: each(false, true) }
+  outside = Plan { ..short_plan, max_overdue: each(-1, 101), mature_training: each(false, true) }
   expect walkforward.split([], outside, on(14)) fails :max_overdue_out_of_range
   expect Splitter([], outside, on(14)) fails :max_overdue_out_of_range
-  expect folds_of([], Plan { ..plan, max_overdue: 0 }, on(14)).is_empty()
+  expect folds_of([], Plan { ..short_plan, max_overdue: 0 }, on(14)).is_empty()
 }
 
 test "mature_training purges the items that are too recent, and those that were late" {
-  var items = quick_except(1, on(5))
+  var items = fortnight_except([1], on(5))
   items[4].known = on(6)
   purged_anyway = [
     Purged { position: 4, reason: :known_in_gap },
     Purged { position: 5, reason: :began_in_gap },
   ]
 
-  fold = folds_of(items, with_deadline, on(14))[0]
+  fold = folds_of(items, short_with_deadline, on(14))[0]
   expect fold.training == [0, 1, 2, 3] and fold.purged == purged_anyway
 
-  mature = Plan { ..with_deadline, mature_training: true }
+  mature = Plan { ..short_with_deadline, mature_training: true }
   matured = folds_of(items, mature, on(14))[0]
   expect matured.training == [0, 2]
   expect matured.purged == [
@@ -232,22 +194,25 @@ test "mature_training purges the items that are too recent, and those that were 
 }
 
 test "no item is mature if its deadline is beyond the end of time" {
-  folds = folds_of(fortnight(), Plan { ..plan, deadline: longest, mature_training: true }, on(14))
+  folds = folds_of(
+    daily(14, wait: 3 * day),
+    Plan { ..short_plan, deadline: all_of_time, mature_training: true },
+    on(14),
+  )
   expect folds[0].training.is_empty()
   expect folds[0].purged[..3] == List.filled_by(3, n => Purged { position: n, reason: :not_mature })
 }
 
 test "mature_training needs a deadline, even with no items" {
-  mature = Plan { ..plan, max_overdue: 100, mature_training: true }
+  mature = Plan { ..short_plan, max_overdue: 100, mature_training: true }
   expect walkforward.split([], mature, on(14)) fails :deadline_missing
   expect Splitter([], mature, on(14)) fails :deadline_missing
 }
 
-const needs_six = Plan { ..plan, min_training: 6 }
-const one_training_item_short = Status.too_small(Shortage { training: 1, test: 0 })
+const needs_six = Plan { ..short_plan, min_training: 6 }
 
 test "a fold with too few training items doesn't wait for its outcomes" {
-  items = quick_except(6, each(none, some(on(20)), some(on(2_932_896))))
+  items = fortnight_except([6], each(none, some(on(20)), some(last_day_of_9999)))
   folds = folds_of(items, needs_six, on(14))
   expect test_side(folds[0]) == (one_training_item_short, [6, 7], [])
   expect folds[0].training == [0, 1, 2, 3, 4]
@@ -258,68 +223,67 @@ test "a fold with too few training items doesn't wait for its outcomes" {
   lists = walkforward.split(items, needs_six, on(14))
   expect lists.too_small.map(fold => fold.number) == [0, 1, 2, 3]
   expect lists.incomplete.map(fold => fold.number) == [4]
-  expect folds_of(items, Plan { ..plan, min_training: 5 }, on(14))[0].status == :outcomes_pending
-}
-
-fn quick_with_open(first: Size, second: Size) -> List<Item> {
-  var items = quick_except(first, none)
-  items[second].known = none
-  items
+  expect folds_of(items, Plan { ..short_plan, min_training: 5 }, on(14))[0].status
+    == :outcomes_pending
 }
 
 test "a test item that's waiting for its outcome counts toward min_test" {
-  items = quick_with_open(6, 7)
-  fold = folds_of(items, Plan { ..plan, min_test: 3 }, on(14))[0]
+  items = fortnight_except([6, 7], none)
+  fold = folds_of(items, Plan { ..short_plan, min_test: 3 }, on(14))[0]
   expect test_side(fold) == (one_test_item_short, [6, 7], [])
-  expect folds_of(items, Plan { ..plan, min_test: 2 }, on(14))[0].status == :outcomes_pending
+  expect folds_of(items, Plan { ..short_plan, min_test: 2 }, on(14))[0].status == :outcomes_pending
 }
 
 test "a fold with an outcome missing may be short in both sets" {
-  fold = folds_of(quick_with_open(2, 6), Plan { ..plan, min_training: 5, min_test: 4 }, on(14))[0]
+  fold = folds_of(
+    fortnight_except([2, 6], none),
+    Plan { ..short_plan, min_training: 5, min_test: 4 },
+    on(14),
+  )[0]
   expect fold.status == :too_small(Shortage { training: 1, test: 2 })
   expect fold.training == [0, 1, 3, 4] and fold.test == [6, 7]
 }
 
 test "a fold's size is judged when its test period ends, and no sooner" {
-  items = quick_except(6, none)
+  items = fortnight_except([6], none)
   expect folds_of(items, needs_six, on(8) - 1us)[0].status == :test_period_open
   expect folds_of(items, needs_six, on(8))[0].status == one_training_item_short
 }
 
 test "an expanding fold waits for its outcomes once it has grown large enough" {
   expanding = Plan { ..needs_six, training: :expanding(5 * day) }
-  folds = folds_of(quick_with_open(6, 8), expanding, on(14))
+  folds = folds_of(fortnight_except([6, 8], none), expanding, on(14))
   expect statuses(folds)
     == [one_training_item_short, :outcomes_pending, :usable, :usable, :test_period_open]
   expect folds[1].training == [0, 1, 2, 3, 4, 5] and folds[1].test == [8, 9]
 }
 
 test "a small fold waits for an item that could become overdue, since that would change it" {
-  items = quick_except(6, each(none, some(on(20))))
-  needs_three = Plan { ..with_deadline, min_test: 3 }
+  items = fortnight_except([6], each(none, some(on(20))))
+  needs_three = Plan { ..short_with_deadline, min_test: 3 }
   expect test_side(folds_of(items, needs_three, on(9))[0]) == (:outcomes_pending, [6, 7], [])
   expect test_side(folds_of(items, needs_three, on(9) + 1us)[0])
     == (:too_small(Shortage { training: 0, test: 2 }), [7], [6])
 }
 
 test "a fold that already has too many overdue items waits for another that could join them" {
-  items = quick_with_open(6, 7)
-  strict = Plan { ..with_deadline, max_overdue: 0 }
+  items = fortnight_except([6, 7], none)
+  strict = Plan { ..short_with_deadline, max_overdue: 0 }
   expect test_side(folds_of(items, strict, on(10))[0]) == (:outcomes_pending, [7], [6])
   expect test_side(folds_of(items, strict, on(10) + 1us)[0]) == (one_test_item_short, [], [6, 7])
 }
 
 test "a small fold with a deadline waits for an on-time outcome, as it would have on that date" {
-  items = quick_except(6, on(9))
-  needs_three = Plan { ..with_deadline, min_test: 3 }
+  items = fortnight_except([6], on(9))
+  needs_three = Plan { ..short_with_deadline, min_test: 3 }
   expect test_side(folds_of(items, needs_three, on(8))[0]) == (:outcomes_pending, [6, 7], [])
   expect test_side(folds_of(items, needs_three, on(9))[0]) == (one_test_item_short, [6, 7], [])
 }
 
 test "a small fold doesn't wait for a deadline that the data can never pass" {
-  items = quick_except(6, none)
-  furthest = Moment.epoch() + (1 << 59) * 1us - plan.test
-  endless = Plan { ..needs_six, deadline: each(longest, furthest - on(6)) }
+  items = fortnight_except([6], none)
+  furthest = last_moment - short_plan.test
+  endless = Plan { ..needs_six, deadline: each(all_of_time, furthest - on(6)) }
   fold = folds_of(items, endless, on(14))[0]
   expect test_side(fold) == (one_training_item_short, [6, 7], [])
   expect Splitter(items, endless, furthest).fold(0) == fold
