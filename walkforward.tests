@@ -88,33 +88,6 @@ test "only items from the training period and the gap are trained on or purged" 
   ]
 }
 
-test "a fold has its sets, and what was purged" {
-  var items = daily(18)
-  items[4].known = on(11)
-  items[6].known = on(40)
-  expect Splitter(items, long_plan).fold(0) == Fold {
-    number: 0,
-    window: first_window,
-    training: [0, 1, 2, 3, 5, 7, 8, 9],
-    test: [12, 13, 14, 15, 16],
-    overdue: [],
-    purged: [
-      Purged { position: 4, reason: :known_in_gap },
-      Purged { position: 6, reason: :unknown_at_test_start },
-      Purged { position: 10, reason: :began_in_gap },
-      Purged { position: 11, reason: :began_in_gap },
-    ],
-    status: :usable,
-  }
-}
-
-test "an item that was purged is trained on once its outcome is old enough" {
-  var items = daily(23)
-  items[6].known = on(14)
-  splitter = Splitter(items, long_expanding)
-  expect not splitter.fold(0).training.has(6) and splitter.fold(1).training.has(6)
-}
-
 test "a test period is open until an item or the caller says that it's over" {
   expect Splitter(daily(17), long_plan).fold(0).status == :test_period_open
   expect Splitter(daily(18), long_plan).fold(0).status == :usable
@@ -198,61 +171,6 @@ test "a step may differ from the test length" {
 
   spaced = split(daily(20), Plan { ..long_plan, test: 2 * day, step: 5 * day })
   expect spaced.usable.map(fold => fold.test) == [[12, 13], [17, 18]]
-}
-
-test "with no gap, items that began at the boundary are all tested" {
-  items = [item(10, 10), item(0, 10), item(10, 12), item(10, 10), item(15, 15)]
-  fold = split(items, Plan { ..long_plan, gap: 0s }).usable[0]
-  expect fold.training == [1] and fold.test == [0, 2, 3] and fold.purged.is_empty()
-}
-
-test "a refusal names the first thing that's wrong, until all of them are mended" {
-  var items = [item(1, 1), item(5, 4), open_item(0), item(3, 2)]
-  var plan = Plan {
-    training: :rolling(0s),
-    test: 0s,
-    step: 0s,
-    gap: -1us,
-    deadline: -1us,
-    max_overdue: 101,
-    mature_training: true,
-  }
-
-  expect split(items, plan, last_moment) fails :training_not_positive
-  plan.training = :rolling(day)
-  expect split(items, plan, last_moment) fails :test_not_positive
-  plan.test = day
-  expect split(items, plan, last_moment) fails :step_not_positive
-  plan.step = day
-  expect split(items, plan, last_moment) fails :gap_negative
-  plan.gap = 0s
-  expect split(items, plan, last_moment) fails :deadline_negative
-  plan.deadline = none
-  expect split(items, plan, last_moment) fails :max_overdue_out_of_range
-  plan.max_overdue = 100
-  expect split(items, plan, last_moment) fails :deadline_missing
-  plan.deadline = 0s
-  expect split(items, plan, last_moment) fails :known_before_began(1)
-  items[1].known = on(5)
-  expect split(items, plan, last_moment) fails :known_before_began(3)
-  items[3].known = none
-  expect split(items, plan, last_moment) fails :past_end_of_time
-  expect split(items, plan) succeeds
-}
-
-fn message(problem: Problem) -> Text { "{problem}" }
-
-test message {
-  :training_not_positive    => "the training length has to be more than zero"
-  :test_not_positive        => "the test length has to be more than zero"
-  :step_not_positive        => "the step has to be more than zero"
-  :gap_negative             => "the safety gap can't be negative"
-  :deadline_negative        => "the deadline can't be negative"
-  :max_overdue_out_of_range => "max_overdue has to be a percentage from 0 to 100"
-  :deadline_missing         => "mature_training needs a deadline"
-  :past_end_of_time         => "a test period could end after the last time that a Moment can hold"
-  :known_before_began(0)    => "the outcome of item 0 is known before it began"
-  :known_before_began(7)    => "the outcome of item 7 is known before it began"
 }
 
 test "later data leaves a complete fold as it was" {

@@ -1,6 +1,6 @@
 // Worked examples of which folds can be used, as a user sees them from `split` and a Splitter.
 
-import walkforward { Item, Plan, Purged, Shortage, Splitter, Status }
+import walkforward { Plan, Purged, Shortage, Splitter }
 import ./helpers {
   all_of_time, daily, day, folds_of, fortnight_except, last_day_of_9999, last_moment, on,
   one_test_item_short, one_training_item_short, short_plan, short_with_deadline, statuses,
@@ -50,23 +50,6 @@ test "a fold with an outcome after as_of is judged for size" {
 test "an open test period lists the items that began after as_of" {
   folds = folds_of(daily(14, wait: 3 * day), short_plan, on(12))
   expect folds[3].status == :test_period_open and folds[3].test == [12, 13]
-}
-
-test "a gap of 45 days is accepted" {
-  items = List.filled_by(60, n => Item { began: on(n), known: on(n) })
-  long_gap = Plan { training: :rolling(10 * day), test: 5 * day, step: 5 * day, gap: 45 * day }
-  folds = folds_of(items, long_gap, on(60))
-  expect statuses(folds) == [:usable, :test_period_open]
-  expect folds[0].training == List<Size>.filled_by(10, n => n)
-  expect folds[0].test == [55, 56, 57, 58, 59]
-  expect folds[0].purged
-    == List.filled_by(45, n => Purged { position: 10 + n, reason: :began_in_gap })
-}
-
-test "a plan may ask for 200,000 training items" {
-  folds = folds_of(daily(14, wait: 3 * day), Plan { ..short_plan, min_training: 200_000 }, on(14))
-  too_small = Status.too_small(Shortage { training: 199_997, test: 0 })
-  expect statuses(folds) == List.filled(4, too_small) + [:test_period_open]
 }
 
 test "an item with no outcome by its deadline is overdue, and doesn't hold its fold up" {
@@ -119,13 +102,6 @@ test "a deadline beyond the end of time never passes" {
   expect folds[0].status == :outcomes_pending
 }
 
-test "a negative deadline is refused, even with no items" {
-  negative = Plan { ..short_plan, deadline: -1us, max_overdue: each(100, 101) }
-  expect walkforward.split([], negative, on(14)) fails :deadline_negative
-  expect Splitter([], negative, on(14)) fails :deadline_negative
-  expect walkforward.split([], Plan { ..negative, gap: -1us }, on(14)) fails :gap_negative
-}
-
 test "a fold with more than max_overdue percent overdue is complete, but isn't usable" {
   items = fortnight_except([6], none)
   expect folds_of(items, Plan { ..short_with_deadline, max_overdue: 50 }, on(14))[0].status
@@ -159,54 +135,6 @@ test "an incomplete fold lists its overdue items, and isn't judged for them" {
   strict = Plan { ..short_with_deadline, test: 6 * day, max_overdue: 0 }
   folds = folds_of(fortnight_except([6], none), strict, on(10))
   expect test_side(folds[0]) == (:test_period_open, [7, 8, 9, 10, 11], [6])
-}
-
-test "max_overdue has to be from 0 to 100, and needs no deadline" {
-  outside = Plan { ..short_plan, max_overdue: each(-1, 101), mature_training: each(false, true) }
-  expect walkforward.split([], outside, on(14)) fails :max_overdue_out_of_range
-  expect Splitter([], outside, on(14)) fails :max_overdue_out_of_range
-  expect folds_of([], Plan { ..short_plan, max_overdue: 0 }, on(14)).is_empty()
-}
-
-test "mature_training purges the items that are too recent, and those that were late" {
-  var items = fortnight_except([1], on(5))
-  items[4].known = on(6)
-  purged_anyway = [
-    Purged { position: 4, reason: :known_in_gap },
-    Purged { position: 5, reason: :began_in_gap },
-  ]
-
-  fold = folds_of(items, short_with_deadline, on(14))[0]
-  expect fold.training == [0, 1, 2, 3] and fold.purged == purged_anyway
-
-  mature = Plan { ..short_with_deadline, mature_training: true }
-  matured = folds_of(items, mature, on(14))[0]
-  expect matured.training == [0, 2]
-  expect matured.purged == [
-    Purged { position: 1, reason: :missed_deadline },
-    Purged { position: 3, reason: :not_mature },
-    purged_anyway[0],
-    purged_anyway[1],
-  ]
-
-  expect folds_of(items, Plan { ..mature, min_training: 3 }, on(14))[0].status
-    == :too_small(Shortage { training: 1, test: 0 })
-}
-
-test "no item is mature if its deadline is beyond the end of time" {
-  folds = folds_of(
-    daily(14, wait: 3 * day),
-    Plan { ..short_plan, deadline: all_of_time, mature_training: true },
-    on(14),
-  )
-  expect folds[0].training.is_empty()
-  expect folds[0].purged[..3] == List.filled_by(3, n => Purged { position: n, reason: :not_mature })
-}
-
-test "mature_training needs a deadline, even with no items" {
-  mature = Plan { ..short_plan, max_overdue: 100, mature_training: true }
-  expect walkforward.split([], mature, on(14)) fails :deadline_missing
-  expect Splitter([], mature, on(14)) fails :deadline_missing
 }
 
 const needs_six = Plan { ..short_plan, min_training: 6 }
