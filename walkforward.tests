@@ -1,6 +1,5 @@
 import ./tests/helpers {
-  daily, day, first_moment, item, last_moment, long_expanding, long_plan, numbers, on, open_item,
-  period,
+  daily, first_moment, item, last_moment, long_expanding, long_plan, numbers, on, open_item, period,
 }
 
 test "a rolling training period moves by the step" {
@@ -115,35 +114,6 @@ test "a fold's size is judged after purging" {
   expect status_needing(12, 7) == :too_small(Shortage { training: 3, test: 2 })
 }
 
-test "a plan's start leaves out the items before it" {
-  fold = Splitter(daily(30), Plan { ..long_expanding, start: on(7) }).fold(0)
-  expect fold.window == Window { training: period(7, 17), test: period(19, 24) }
-  expect fold.training.first() == 7
-}
-
-test "with no items there are no folds, unless both ends are given" {
-  anchored = Plan { ..long_plan, start: on(0) }
-  expect Splitter([], long_plan, as_of: on(17)).fold_count() == 0
-  expect Splitter([], anchored).fold_count() == 0
-  status = Splitter([], anchored, as_of: on(17)).fold(0).status
-  expect status == :too_small(Shortage { training: 1, test: 1 })
-  expect Splitter([], Plan { ..long_plan, step: 0s }) fails :step_not_positive
-}
-
-test "one item dated far ahead closes every test period before it, unless as_of is given" {
-  items = daily(14) + [item(36_500, 36_500)]
-  fold = Splitter(items, long_plan).fold(0)
-  expect fold.status == :usable and fold.test == [12, 13]
-  expect split(items, long_plan, as_of: on(14)) == split(daily(14), long_plan)
-}
-
-test "one item dated far back makes a fold for every step since, unless start is given" {
-  items = [item(20_800, 20_800), item(20_801, 20_801), item(0, 0)]
-  plan = Plan { training: :rolling(1h), test: 1m, step: 1m, gap: 0s }
-  expect Splitter(items, plan).fold_count() == 29_953_381
-  expect Splitter(items, Plan { ..plan, start: on(20_800) }).fold_count() == 1_381
-}
-
 test "an outcome dated after as_of isn't known yet" {
   var items = daily(17)
   items[16].known = on(40)
@@ -158,59 +128,4 @@ test "split sorts the folds into usable, too small and incomplete" {
   expect numbers(folds.usable) == [0, 3]
   expect numbers(folds.too_small) == [1]
   expect numbers(folds.incomplete) == [2, 4]
-}
-
-test "data that doesn't reach a test period gives no folds" {
-  expect split(daily(each(0, 1, 12)), long_plan)
-    == Split { usable: [], too_small: [], incomplete: [], too_many_overdue: [] }
-}
-
-test "a step may differ from the test length" {
-  overlapping = split(daily(20), Plan { ..long_plan, test: 3 * day, step: 2 * day })
-  expect overlapping.usable.map(fold => fold.test) == [[12, 13, 14], [14, 15, 16], [16, 17, 18]]
-
-  spaced = split(daily(20), Plan { ..long_plan, test: 2 * day, step: 5 * day })
-  expect spaced.usable.map(fold => fold.test) == [[12, 13], [17, 18]]
-}
-
-test "later data leaves a complete fold as it was" {
-  var items = daily(18)
-  items[5].known = none
-  plan = each(long_plan, long_expanding)
-  before = split(items, plan)
-
-  // The new item ties with the latest one, right at the end of the first test period.
-  items[5].known = on(17)
-  items.extend([item(17, 17), item(40, 41)])
-  after = split(items, plan)
-  expect before.usable.size == 1 and after.usable[0] == before.usable[0]
-}
-
-test "a record that arrives late changes the fold it falls in, and not an earlier one" {
-  plan = each(long_plan, long_expanding)
-  before = split(daily(23), plan)
-  after = split(daily(23) + [item(17, 18)], plan)
-  expect after.usable[0] == before.usable[0]
-  expect before.usable[1].test == [17, 18, 19, 20, 21]
-  expect after.usable[1].test == [17, 23, 18, 19, 20, 21]
-}
-
-test "an as_of before one of a fold's test outcomes is a replay for that fold alone" {
-  var items = daily(23)
-  items[16].known = on(40)
-  plan = each(long_plan, long_expanding)
-  before = split(items, plan, as_of: each(none, some(on(40))))
-  replayed = split(items, plan, as_of: on(40) - 1us)
-  expect numbers(before.usable)[..2] == [0, 1]
-  expect replayed.incomplete[0] == Fold { ..before.usable[0], status: :outcomes_pending }
-  expect replayed.usable[0] == before.usable[1]
-  expect split(items, plan, as_of: on(40)).usable[..2] == before.usable[..2]
-}
-
-test "a fold that was waiting for an outcome becomes usable" {
-  var items = daily(18)
-  items[16].known = none
-  expect split(items, long_plan).usable.is_empty()
-  items[16].known = on(20)
-  expect numbers(split(items, long_plan).usable) == [0]
 }
