@@ -1,3 +1,6 @@
+// Tests of the private parts. Those of what a caller sees are in tests/, with a file for each
+// subject.
+
 import ./tests/helpers {
   daily, first_moment, item, last_moment, long_expanding, long_plan, numbers, on, open_item, period,
 }
@@ -85,39 +88,6 @@ test "only items from the training period and the gap are trained on or purged" 
     Purged { position: 3, reason: :unknown_at_test_start },
     Purged { position: 0, reason: :began_in_gap },
   ]
-}
-
-test "a test period is open until an item or the caller says that it's over" {
-  expect Splitter(daily(17), long_plan).fold(0).status == :test_period_open
-  expect Splitter(daily(18), long_plan).fold(0).status == :usable
-  expect Splitter(daily(17), long_plan, as_of: on(17)).fold(0).status == :usable
-  expect Splitter(daily(99), long_plan, as_of: on(17) - 1us).fold(0).status == :test_period_open
-}
-
-test "a fold waits for the outcomes of its test items" {
-  var items = daily(18)
-  items[16].known = none
-  fold = Splitter(items, long_plan).fold(0)
-  expect fold.status == :outcomes_pending and fold.test.has(16) and not fold.is_complete()
-}
-
-fn status_needing(min_training: Size, min_test: Size) -> Status {
-  var items = daily(18)
-  items[3].known = none
-  Splitter(items, Plan { ..long_plan, min_training, min_test }).fold(0).status
-}
-
-test "a fold's size is judged after purging" {
-  expect status_needing(9, 5) == :usable
-  expect status_needing(10, 2) == :too_small(Shortage { training: 1, test: 0 })
-  expect status_needing(2, 6) == :too_small(Shortage { training: 0, test: 1 })
-  expect status_needing(12, 7) == :too_small(Shortage { training: 3, test: 2 })
-}
-
-test "an outcome dated after as_of isn't known yet" {
-  var items = daily(17)
-  items[16].known = on(40)
-  expect Splitter(items, long_plan, as_of: on(17)).fold(0).status == :outcomes_pending
 }
 
 test "split sorts the folds into usable, too small and incomplete" {

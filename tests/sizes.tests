@@ -1,58 +1,32 @@
-// Worked examples of which folds can be used, as a user sees them from `split` and a Splitter.
+// When a fold is too small, and how soon that's decided.
 
-import walkforward { Plan, Purged, Shortage, Splitter }
+import walkforward { Plan, Purged, Shortage, Splitter, Status }
 import ./helpers {
-  all_of_time, daily, day, folds_of, fortnight_except, last_day_of_9999, last_moment, on,
+  all_of_time, daily, day, folds_of, fortnight_except, last_day_of_9999, last_moment, long_plan, on,
   one_test_item_short, one_training_item_short, short_plan, short_with_deadline, statuses,
   test_side,
 }
 
-test "an outcome dated at as_of is known, and one dated after it isn't" {
-  folds = folds_of(daily(14, wait: 3 * day), short_plan, on(14))
-  expect statuses(folds) == [:usable, :usable, :usable, :outcomes_pending, :test_period_open]
-  expect folds[3].training == [6, 7, 8] and folds[3].test == [12, 13]
+fn status_needing(min_training: Size, min_test: Size) -> Status {
+  var items = daily(18)
+  items[3].known = none
+  Splitter(items, Plan { ..long_plan, min_training, min_test }).fold(0).status
 }
 
-test "an outcome dated a microsecond after as_of isn't known" {
-  folds = folds_of(daily(14, wait: 3 * day), short_plan, on(14) - 1us)
-  expect statuses(folds) == [:usable, :usable, :outcomes_pending, :test_period_open]
-}
-
-test "a fold is usable once as_of reaches its last outcome" {
-  folds = folds_of(daily(14, wait: 3 * day), short_plan, on(16))
-  expect statuses(folds)
-    == [:usable, :usable, :usable, :usable, one_test_item_short, :test_period_open]
-}
-
-test "without as_of, an outcome counts even if it comes after the latest item began" {
-  folds = folds_of(daily(14, wait: 3 * day), short_plan, none)
-  expect statuses(folds) == [:usable, :usable, :usable, :test_period_open]
-}
-
-test "an outcome dated 31 December 9999 is the same as none" {
-  var items = daily(14, wait: 3 * day)
-  items[6].known = last_day_of_9999
-  folds = folds_of(items, short_plan, on(14))
-  expect statuses(folds)
-    == [:outcomes_pending, :usable, :usable, :outcomes_pending, :test_period_open]
-  expect folds[2].training == [4, 5]
-  expect folds[2].purged.has(Purged { position: 6, reason: :unknown_at_test_start })
-
-  items[6].known = none
-  expect folds_of(items, short_plan, on(14)) == folds
-}
-
-test "a fold with an outcome after as_of is judged for size" {
-  folds = folds_of(daily(14, wait: 3 * day), Plan { ..short_plan, min_test: 3 }, on(14))
-  expect statuses(folds) == List.filled(4, one_test_item_short) + [:test_period_open]
-}
-
-test "an open test period lists the items that began after as_of" {
-  folds = folds_of(daily(14, wait: 3 * day), short_plan, on(12))
-  expect folds[3].status == :test_period_open and folds[3].test == [12, 13]
+test "a fold's size is judged after purging" {
+  expect status_needing(9, 5) == :usable
+  expect status_needing(10, 2) == :too_small(Shortage { training: 1, test: 0 })
+  expect status_needing(2, 6) == :too_small(Shortage { training: 0, test: 1 })
+  expect status_needing(12, 7) == :too_small(Shortage { training: 3, test: 2 })
 }
 
 const needs_six = Plan { ..short_plan, min_training: 6 }
+
+test "a fold's size is judged when its test period ends, and no sooner" {
+  items = fortnight_except([6], none)
+  expect folds_of(items, needs_six, on(8) - 1us)[0].status == :test_period_open
+  expect folds_of(items, needs_six, on(8))[0].status == one_training_item_short
+}
 
 test "a fold with too few training items doesn't wait for its outcomes" {
   items = fortnight_except([6], each(none, some(on(20)), some(last_day_of_9999)))
@@ -70,6 +44,11 @@ test "a fold with too few training items doesn't wait for its outcomes" {
     == :outcomes_pending
 }
 
+test "a fold with an outcome after as_of is judged for size" {
+  folds = folds_of(daily(14, wait: 3 * day), Plan { ..short_plan, min_test: 3 }, on(14))
+  expect statuses(folds) == List.filled(4, one_test_item_short) + [:test_period_open]
+}
+
 test "a test item that's waiting for its outcome counts toward min_test" {
   items = fortnight_except([6, 7], none)
   fold = folds_of(items, Plan { ..short_plan, min_test: 3 }, on(14))[0]
@@ -85,12 +64,6 @@ test "a fold with an outcome missing may be short in both sets" {
   )[0]
   expect fold.status == :too_small(Shortage { training: 1, test: 2 })
   expect fold.training == [0, 1, 3, 4] and fold.test == [6, 7]
-}
-
-test "a fold's size is judged when its test period ends, and no sooner" {
-  items = fortnight_except([6], none)
-  expect folds_of(items, needs_six, on(8) - 1us)[0].status == :test_period_open
-  expect folds_of(items, needs_six, on(8))[0].status == one_training_item_short
 }
 
 test "an expanding fold waits for its outcomes once it has grown large enough" {
