@@ -18,7 +18,7 @@ test "an outcome that's rounded down can be trained on though it came in the tes
   expect rounded.training == [0, 1, 2, 3, 4] and rounded.purged.is_empty()
 }
 
-test "it's purged if it's given as the midnight that ends its day" {
+test "an outcome that's given as the midnight that ends its day is purged like the true one" {
   folds = folds_of(daily(14, wait: 2 * day), no_gap, on(14))
   expect folds.size == 5 and folds == folds_of(with_true_times, no_gap, on(14))
   expect folds[1].training == [2, 3, 4, 5] and folds[1].test == [7, 8]
@@ -30,7 +30,10 @@ type Hours = Int where 0 <= it <= 72
 
 data TrueTimes { began: Hour, wait: Hours }
 
-test "dates that are given that way keep the whole gap" (rows: List<TrueTimes>, gap: Hours) {
+test "rounding beginnings down and outcomes up to midnight keeps the whole gap" (
+  rows: List<TrueTimes>,
+  gap: Hours,
+) {
   items = rows.map(row => {
     Item { began: on(row.began / 24), known: on((row.began + row.wait) / 24 + 1) }
   })

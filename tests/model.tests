@@ -147,7 +147,10 @@ fn seen_before(items: [Item], hour: Int) -> List<Item> {
   })
 }
 
-test "replaying history never changes a complete fold" (rows: List<Row>, settings: Settings) {
+test "adding data an hour at a time never changes a complete fold" (
+  rows: List<Row>,
+  settings: Settings,
+) {
   items = rows.sorted_by(row => row.began).map(row => row.item())
   as_of_is_given = each(false, true)
   var complete = List<Fold>()
