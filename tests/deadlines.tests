@@ -80,6 +80,15 @@ test "by default, all of a fold's items may be overdue" {
   expect test_side(folds[0]) == (:usable, [], [6, 7])
 }
 
+test "max_overdue does nothing without a deadline" {
+  items = fortnight_except([6], on(13))
+  strict = Plan { ..short_plan, max_overdue: 0 }
+  expect test_side(folds_of(items, strict, on(14))[0]) == (:usable, [6, 7], [])
+
+  with_deadline = Plan { ..strict, deadline: 3 * day }
+  expect test_side(folds_of(items, with_deadline, on(14))[0]) == (:too_many_overdue, [7], [6])
+}
+
 test "a fold that's also too small is reported as too small" {
   strict = Plan { ..short_with_deadline, max_overdue: 49, min_test: 2 }
   expect folds_of(fortnight_except([6], none), strict, on(14))[0].status == one_test_item_short

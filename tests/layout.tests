@@ -1,7 +1,9 @@
 // Which folds there are, and where they lie in time.
 
 import walkforward { Plan, Shortage, Split, Splitter, Window, split }
-import ./helpers { daily, day, item, long_expanding, long_plan, on, period }
+import ./helpers {
+  daily, day, folds_of, item, long_expanding, long_plan, on, period, short_plan, usable_test_sets,
+}
 
 test "a step may differ from the test length" {
   overlapping = split(daily(20), Plan { ..long_plan, test: 3 * day, step: 2 * day })
@@ -15,6 +17,16 @@ test "a plan's start leaves out the items before it" {
   fold = Splitter(daily(30), Plan { ..long_expanding, start: on(7) }).fold(0)
   expect fold.window == Window { training: period(7, 17), test: period(19, 24) }
   expect fold.training.first() == 7
+}
+
+test "one older record moves every fold, unless start is given" {
+  items = daily(14) + [item(-1, 0)]
+  moved = folds_of(items, short_plan, on(14))
+  expect moved[0].training == [14, 0, 1, 2, 3]
+  expect usable_test_sets(moved) == [[5, 6], [7, 8], [9, 10], [11, 12]]
+
+  anchored = folds_of(items, Plan { ..short_plan, start: on(0) }, on(14))
+  expect anchored.size == 5 and anchored == folds_of(daily(14), short_plan, on(14))
 }
 
 test "data that doesn't reach a test period gives no folds" {

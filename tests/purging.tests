@@ -2,8 +2,8 @@
 
 import walkforward { Fold, Plan, Purged, Shortage, Splitter, Window, split }
 import ./helpers {
-  all_of_time, daily, day, folds_of, fortnight_except, item, long_expanding, long_plan, on, period,
-  short_plan, short_with_deadline,
+  all_of_time, daily, day, folds_of, fortnight_except, item, long_expanding, long_plan, on,
+  one_training_item_short, open_item, period, short_plan, short_with_deadline, statuses,
 }
 
 test "a fold has its sets, and what was purged" {
@@ -39,6 +39,31 @@ test "with no gap, items that began at the boundary are all tested" {
   expect fold.training == [1] and fold.test == [0, 2, 3] and fold.purged.is_empty()
 }
 
+test "items that began together can be divided between training and purged" {
+  fold = folds_of(daily(14) + [open_item(3)], short_plan, on(14))[0]
+  expect fold.status == :usable and fold.training == [0, 1, 2, 3, 4]
+  expect fold.purged == [
+    Purged { position: 14, reason: :unknown_at_test_start },
+    Purged { position: 5, reason: :began_in_gap },
+  ]
+}
+
+test "an overdue item is trained on in a later fold, unless mature_training is on" {
+  items = fortnight_except([6], on(9))
+  plan = Plan { ..short_plan, deadline: 2 * day }
+  folds = folds_of(items, plan, on(14))
+  expect folds[0].test == [7] and folds[0].overdue == [6]
+  expect folds[2].training == [4, 5, 6, 7, 8]
+
+  matured = folds_of(items, Plan { ..plan, mature_training: true }, on(14))[2]
+  expect matured.training == [4, 5, 7]
+  expect matured.purged == [
+    Purged { position: 6, reason: :missed_deadline },
+    Purged { position: 8, reason: :not_mature },
+    Purged { position: 9, reason: :began_in_gap },
+  ]
+}
+
 test "mature_training purges the items that are too recent, and those that were late" {
   var items = fortnight_except([1], on(5))
   items[4].known = on(6)
@@ -62,6 +87,16 @@ test "mature_training purges the items that are too recent, and those that were 
 
   expect folds_of(items, Plan { ..mature, min_training: 3 }, on(14))[0].status
     == :too_small(Shortage { training: 1, test: 0 })
+}
+
+test "a deadline may be longer than the training period, which then has no mature item" {
+  plan = Plan { ..short_plan, deadline: 6 * day, mature_training: true }
+  rolling = folds_of(daily(14), plan, on(14))[..4]
+  expect rolling.all(fold => fold.training.is_empty() and fold.status == one_training_item_short)
+
+  expanding = folds_of(daily(14), Plan { ..plan, training: :expanding(5 * day) }, on(14))[..4]
+  expect statuses(expanding) == [one_training_item_short, :usable, :usable, :usable]
+  expect expanding.map(fold => fold.training) == [[], [0, 1], [0, 1, 2, 3], [0, 1, 2, 3, 4, 5]]
 }
 
 test "no item is mature if its deadline is beyond the end of time" {

@@ -1,7 +1,9 @@
 // Which input is refused and why, and good input that mustn't be.
 
 import walkforward { Item, Plan, Problem, Purged, Shortage, Splitter, Status, split }
-import ./helpers { daily, day, folds_of, item, last_moment, on, open_item, short_plan, statuses }
+import ./helpers {
+  daily, day, folds_of, fortnight_except, item, last_moment, on, open_item, short_plan, statuses,
+}
 
 test "a refusal names the first thing that's wrong, until all of them are mended" {
   var items = [item(1, 1), item(5, 4), open_item(0), item(3, 2)]
@@ -39,22 +41,33 @@ test "a refusal names the first thing that's wrong, until all of them are mended
 
 test "a negative deadline is refused, even with no items" {
   negative = Plan { ..short_plan, deadline: -1us, max_overdue: each(100, 101) }
-  expect walkforward.split([], negative, on(14)) fails :deadline_negative
+  expect split([], negative, on(14)) fails :deadline_negative
   expect Splitter([], negative, on(14)) fails :deadline_negative
-  expect walkforward.split([], Plan { ..negative, gap: -1us }, on(14)) fails :gap_negative
+  expect split([], Plan { ..negative, gap: -1us }, on(14)) fails :gap_negative
 }
 
 test "max_overdue has to be from 0 to 100, and needs no deadline" {
   outside = Plan { ..short_plan, max_overdue: each(-1, 101), mature_training: each(false, true) }
-  expect walkforward.split([], outside, on(14)) fails :max_overdue_out_of_range
+  expect split([], outside, on(14)) fails :max_overdue_out_of_range
   expect Splitter([], outside, on(14)) fails :max_overdue_out_of_range
   expect folds_of([], Plan { ..short_plan, max_overdue: 0 }, on(14)).is_empty()
 }
 
 test "mature_training needs a deadline, even with no items" {
   mature = Plan { ..short_plan, max_overdue: 100, mature_training: true }
-  expect walkforward.split([], mature, on(14)) fails :deadline_missing
+  expect split([], mature, on(14)) fails :deadline_missing
   expect Splitter([], mature, on(14)) fails :deadline_missing
+}
+
+test "a bad item is refused even if it's in no fold" {
+  bad_last = fortnight_except([13], on(12))
+  expect split(bad_last, short_plan, on(8)) fails :known_before_began(13)
+  expect Splitter(bad_last, short_plan, on(8)) fails :known_before_began(13)
+
+  bad_first = fortnight_except([0], on(-1))
+  anchored = Plan { ..short_plan, start: on(2) }
+  expect split(bad_first, anchored, on(14)) fails :known_before_began(0)
+  expect Splitter(bad_first, anchored, on(14)) fails :known_before_began(0)
 }
 
 fn message(problem: Problem) -> Text { "{problem}" }
