@@ -1,6 +1,6 @@
 // Which past items a fold trains on, and which it purges.
 
-import walkforward { Fold, Plan, Purged, Shortage, Splitter, Window, split }
+import walkforward { Fold, Item, Plan, Purged, Reason, Shortage, Splitter, Window, split }
 import ./helpers {
   all_of_time, daily, day, folds_of, fortnight_except, item, long_expanding, long_plan, on,
   one_training_item_short, open_item, period, short_plan, short_with_deadline, statuses,
@@ -24,6 +24,41 @@ test "a fold has its sets, and what was purged" {
     ],
     status: :usable,
   }
+}
+
+// The fold that trains on days 0 to 9, and tests on 12 to 16, wherever the items lie.
+fn first_fold(items: [Item]) -> Fold {
+  folds_of(items, Plan { ..long_plan, start: on(0) }, on(17))[0]
+}
+
+// Returns none if the item is trained on.
+fn reason_for(began: Moment, known: Moment?) -> Reason? {
+  fold = first_fold([Item { began, known }])
+  if fold.training == [0] { none } else { fold.purged[0].reason }
+}
+
+test "an outcome has to be known one gap before the test period" {
+  expect reason_for(on(3), on(10)) is none
+  expect reason_for(on(3), on(10) + 1us) == :known_in_gap
+  expect reason_for(on(3), on(12)) == :known_in_gap
+  expect reason_for(on(3), on(12) + 1us) == :unknown_at_test_start
+  expect reason_for(on(3), none) == :unknown_at_test_start
+}
+
+test "an item that began in the gap is purged, whenever its outcome came" {
+  expect reason_for(on(10) - 1us, on(10)) is none
+  expect reason_for(on(10), on(each(10, 11, 99))) == :began_in_gap
+  expect reason_for(on(11), none) == :began_in_gap
+}
+
+test "only items from the training period and the gap are trained on or purged" {
+  items = [item(11, 11), item(9, 9), item(-1, 99), item(2, 14), item(0, 1), item(12, 12)]
+  fold = first_fold(items)
+  expect fold.training == [4, 1]
+  expect fold.purged == [
+    Purged { position: 3, reason: :unknown_at_test_start },
+    Purged { position: 0, reason: :began_in_gap },
+  ]
 }
 
 test "an item that was purged is trained on once its outcome is old enough" {

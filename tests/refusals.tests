@@ -1,8 +1,23 @@
 // Which input is refused and why, and good input that mustn't be.
 
-import walkforward { Item, Plan, Problem, Purged, Shortage, Splitter, Status, split }
+import walkforward { Item, Plan, Problem, Purged, Shortage, Splitter, Status, Training, split }
 import ./helpers {
-  daily, day, folds_of, fortnight_except, item, last_moment, on, open_item, short_plan, statuses,
+  daily, day, folds_of, fortnight_except, item, last_moment, long_plan, on, open_item, short_plan,
+  statuses,
+}
+
+test "a plan with an impossible length is refused" {
+  bad = each(0s, -1us)
+  training = each(Training.rolling(bad), Training.expanding(bad))
+  expect Splitter([], Plan { ..long_plan, training }) fails :training_not_positive
+  expect Splitter([], Plan { ..long_plan, test: bad }) fails :test_not_positive
+  expect Splitter([], Plan { ..long_plan, step: bad }) fails :step_not_positive
+  expect Splitter([], Plan { ..long_plan, gap: -1us }) fails :gap_negative
+  expect Splitter([], Plan { ..long_plan, gap: 0s }) succeeds
+}
+
+test "an outcome that's known before its item began is refused" {
+  expect Splitter([item(1, 1), item(5, 4), item(3, 2)], long_plan) fails :known_before_began(1)
 }
 
 test "a refusal names the first thing that's wrong, until all of them are mended" {

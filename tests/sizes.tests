@@ -1,10 +1,20 @@
 // When a fold is too small, and how soon that's decided.
 
-import walkforward { Plan, Purged, Shortage, Splitter, Status }
+import walkforward { Plan, Purged, Shortage, Splitter, Status, split }
 import ./helpers {
-  all_of_time, daily, day, folds_of, fortnight_except, last_day_of_9999, last_moment, long_plan, on,
-  one_test_item_short, one_training_item_short, short_plan, short_with_deadline, statuses,
-  test_side,
+  all_of_time, daily, day, folds_of, fortnight_except, last_day_of_9999, last_moment, long_plan,
+  numbers, on, one_test_item_short, one_training_item_short, short_plan, short_with_deadline,
+  statuses, test_side,
+}
+
+test "split sorts the folds into usable, too small and incomplete" {
+  var items = daily(35)
+  items[23].known = none
+  items.remove_range(17, 22)
+  folds = split(items, long_plan)
+  expect numbers(folds.usable) == [0, 3]
+  expect numbers(folds.too_small) == [1]
+  expect numbers(folds.incomplete) == [2, 4]
 }
 
 fn status_needing(min_training: Size, min_test: Size) -> Status {
