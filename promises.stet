@@ -351,305 +351,3 @@ pub proof fn any_values_make_a_plan(
 pub proof fn any_times_make_an_item(began: Moment, known: Moment?) {
   claim Item { began, known }.began == began and Item { began, known }.known == known
 }
-
-// `after` is `before` with more items at its end and some missing outcomes filled in, and none of
-// that is earlier than `time`.
-spec fn adds_only_later_data(before: [Item], after: [Item], time: Moment) -> Bool {
-  before.size <= after.size
-    and (every position in before.size..after.size { after[position].began >= time })
-    and every position, item in before {
-      after[position].began == item.began
-        and (after[position].known == item.known
-          or (item.known is none and after[position].known is some(known) and known >= time))
-    }
-}
-
-// A second call adds nothing that's earlier than `time`, and doesn't move `as_of` back before it.
-// Leaving `as_of` out of both calls is always fine.
-spec fn is_later_call(
-  before: [Item],
-  as_of: Moment?,
-  after: [Item],
-  later: Moment?,
-  time: Moment,
-) -> Bool {
-  adds_only_later_data(before, after, time)
-    and ((as_of is none and later is none) or (end_of(after, later) is some(now) and now >= time))
-}
-
-// A call whose `as_of` is before one of the fold's test outcomes is a replay of an earlier time,
-// and isn't later data for that fold. That goes only for the outcomes that the first call counted.
-spec fn is_replay(fold: Fold, items: [Item], as_of: Moment?, later: Moment?) -> Bool {
-  later is some(now) and any position in fold.test {
-    items.get(position) is some(item)
-      and item.known is some(known)
-      and now < known
-      and (as_of is not some(then) or known <= then)
-  }
-}
-
-// Adding later data never changes a fold that was already complete. This would be false if a fold
-// were called complete too soon. The second call can only be a replay if the first gave no `as_of`.
-pub proof fn split_keeps_complete_folds(
-  before: [Item],
-  as_of: Moment?,
-  after: [Item],
-  later: Moment?,
-  plan: Plan,
-) {
-  require end_of(before, as_of) is some(reached)
-    and is_later_call(before, as_of, after, later, reached)
-  claim if split(before, plan, as_of) returns first and split(after, plan, later) returns second {
-    (every fold in first.usable {
-      second.usable.has(fold) or (as_of is none and is_replay(fold, before, as_of, later))
-    })
-      and (every fold in first.too_small {
-        second.too_small.has(fold) or (as_of is none and is_replay(fold, before, as_of, later))
-      })
-      and every fold in first.too_many_overdue {
-        second.too_many_overdue.has(fold)
-          or (as_of is none and is_replay(fold, before, as_of, later))
-      }
-  }
-
-  if split(before, plan, as_of) returns first
-      and split(after, plan, later) returns second
-      and end_of(before, as_of) is some(reached) {
-    prove every fold in first.usable {
-      second.usable.has(fold) or is_replay(fold, before, as_of, later)
-    } by {
-      complete_fold_is_kept(fold, second, before, as_of, after, later, plan, reached)
-    }
-
-    prove every fold in first.too_small {
-      second.too_small.has(fold) or is_replay(fold, before, as_of, later)
-    } by {
-      complete_fold_is_kept(fold, second, before, as_of, after, later, plan, reached)
-    }
-
-    prove every fold in first.too_many_overdue {
-      second.too_many_overdue.has(fold) or is_replay(fold, before, as_of, later)
-    } by {
-      complete_fold_is_kept(fold, second, before, as_of, after, later, plan, reached)
-    }
-  }
-}
-
-pub proof fn splitter_keeps_complete_folds(
-  before: [Item],
-  as_of: Moment?,
-  after: [Item],
-  later: Moment?,
-  plan: Plan,
-  number: Int,
-) {
-  require end_of(before, as_of) is some(reached)
-    and is_later_call(before, as_of, after, later, reached)
-  claim if Splitter(before, plan, as_of) returns first
-      and Splitter(after, plan, later) returns second {
-    if 0 <= number < first.fold_count() and first.fold(number).is_complete() {
-      number < second.fold_count()
-        and (second.fold(number) == first.fold(number)
-          or (as_of is none and is_replay(first.fold(number), before, as_of, later)))
-    }
-  }
-
-  if end_of(before, as_of) is some(reached) {
-    splitter_keeps_earlier_folds(before, as_of, after, later, plan, number, reached)
-  }
-}
-
-// By `time`, the fold's test period is over, and the deadlines of its overdue items have passed.
-spec fn comes_after(time: Moment, fold: Fold, items: [Item], plan: Plan) -> Bool {
-  time >= fold.window.test.end and every position in fold.overdue {
-    if items.get(position) is some(item) and plan.deadline is some(wait) {
-      time - item.began > wait
-    }
-  }
-}
-
-// Records may arrive out of order. A complete fold is still kept if all that's new comes after that
-// fold, however far the data had reached.
-pub proof fn split_keeps_earlier_folds(
-  before: [Item],
-  as_of: Moment?,
-  after: [Item],
-  later: Moment?,
-  plan: Plan,
-  fold: Fold,
-  time: Moment,
-) {
-  require comes_after(time, fold, before, plan), is_later_call(before, as_of, after, later, time)
-  require not is_replay(fold, before, as_of, later)
-  claim if split(before, plan, as_of) returns first and split(after, plan, later) returns second {
-    (if first.usable.has(fold) { second.usable.has(fold) })
-      and (if first.too_small.has(fold) { second.too_small.has(fold) })
-      and if first.too_many_overdue.has(fold) { second.too_many_overdue.has(fold) }
-  }
-
-  if split(before, plan, as_of) returns first and split(after, plan, later) returns second {
-    if first.usable.has(fold) or first.too_small.has(fold) or first.too_many_overdue.has(fold) {
-      complete_fold_is_kept(fold, second, before, as_of, after, later, plan, time)
-    }
-  }
-}
-
-pub proof fn splitter_keeps_earlier_folds(
-  before: [Item],
-  as_of: Moment?,
-  after: [Item],
-  later: Moment?,
-  plan: Plan,
-  number: Int,
-  time: Moment,
-) {
-  claim if Splitter(before, plan, as_of) returns first
-      and Splitter(after, plan, later) returns second {
-    if 0 <= number < first.fold_count()
-        and first.fold(number).is_complete()
-        and comes_after(time, first.fold(number), before, plan)
-        and is_later_call(before, as_of, after, later, time) {
-      number < second.fold_count()
-        and (second.fold(number) == first.fold(number)
-          or is_replay(first.fold(number), before, as_of, later))
-    }
-  }
-
-  if Splitter(before, plan, as_of) returns first and Splitter(after, plan, later) returns second {
-    if 0 <= number < first.fold_count() {
-      fold = first.fold(number)
-      if fold.is_complete()
-          and comes_after(time, fold, before, plan)
-          and is_later_call(before, as_of, after, later, time) {
-        layout_is_kept(fold, before, as_of, after, later, plan, time)
-        complete_fold_is_fixed(fold, second.fold(number), before, as_of, after, later, plan, time)
-      }
-    }
-  }
-}
-
-proof fn complete_fold_is_kept(
-  fold: Fold,
-  second: Split,
-  before: [Item],
-  as_of: Moment?,
-  after: [Item],
-  later: Moment?,
-  plan: Plan,
-  time: Moment,
-) {
-  require plan.is_valid(), comes_after(time, fold, before, plan)
-  require is_later_call(before, as_of, after, later, time)
-  require is_laid_out(fold.number, before, plan, as_of),
-    is_fold_of(fold, before, plan, as_of),
-    fold.is_complete()
-  require is_acceptable(after, plan, later), has_only_right_folds(second, after, plan, later)
-  require second.has_number(fold.number) == is_laid_out(fold.number, after, plan, later)
-  claim is_replay(fold, before, as_of, later) or match fold.status {
-    :usable => second.usable.has(fold)
-    :too_small(_) => second.too_small.has(fold)
-    else => second.too_many_overdue.has(fold)
-  }
-
-  // The second call has a fold with this number, in one of its four lists.
-  layout_is_kept(fold, before, as_of, after, later, plan, time)
-  if second.usable.first_where(again => again.number == fold.number) is some(again) {
-    complete_fold_is_fixed(fold, again, before, as_of, after, later, plan, time)
-  }
-
-  if second.too_small.first_where(again => again.number == fold.number) is some(again) {
-    complete_fold_is_fixed(fold, again, before, as_of, after, later, plan, time)
-  }
-
-  if second.too_many_overdue.first_where(again => again.number == fold.number) is some(again) {
-    complete_fold_is_fixed(fold, again, before, as_of, after, later, plan, time)
-  }
-
-  // It can't be among the incomplete folds, since it would have the same status there.
-  if second.incomplete.first_where(again => again.number == fold.number) is some(again) {
-    complete_fold_is_fixed(fold, again, before, as_of, after, later, plan, time)
-  }
-}
-
-// Once there's a fold, later items come after the earliest one, so they can't move the windows.
-proof fn layout_is_kept(
-  fold: Fold,
-  before: [Item],
-  as_of: Moment?,
-  after: [Item],
-  later: Moment?,
-  plan: Plan,
-  time: Moment,
-) {
-  require plan.is_valid(), comes_after(time, fold, before, plan)
-  require is_later_call(before, as_of, after, later, time)
-  require is_laid_out(fold.number, before, plan, as_of),
-    is_fold_of(fold, before, plan, as_of),
-    fold.is_complete()
-  claim start_of(after, plan) == start_of(before, plan)
-  claim end_of(after, later) is some(now) and comes_after(now, fold, before, plan)
-  claim is_laid_out(fold.number, after, plan, later)
-}
-
-proof fn complete_fold_is_fixed(
-  fold: Fold,
-  again: Fold,
-  before: [Item],
-  as_of: Moment?,
-  after: [Item],
-  later: Moment?,
-  plan: Plan,
-  time: Moment,
-) {
-  require plan.is_valid(), comes_after(time, fold, before, plan)
-  require is_later_call(before, as_of, after, later, time)
-  require is_laid_out(fold.number, before, plan, as_of),
-    is_fold_of(fold, before, plan, as_of),
-    fold.is_complete()
-  require is_acceptable(after, plan, later)
-  require again.number == fold.number, is_fold_of(again, after, plan, later)
-  claim again == fold or is_replay(fold, before, as_of, later)
-
-  // The window stays where it was, and all that's new comes after it.
-  prove again.window == fold.window and adds_only_later_data(before, after, time)
-
-  if end_of(before, as_of) is some(end) and end_of(after, later) is some(now) {
-    sets_are_fixed(fold, again, before, end, after, now, plan, time)
-  }
-}
-
-proof fn sets_are_fixed(
-  fold: Fold,
-  again: Fold,
-  before: [Item],
-  end: Moment,
-  after: [Item],
-  now: Moment,
-  plan: Plan,
-  time: Moment,
-) {
-  require again.window == fold.window
-  require fold.window.training.end <= fold.window.test.start < fold.window.test.end
-  require adds_only_later_data(before, after, time)
-  require comes_after(time, fold, before, plan), comes_after(now, fold, before, plan)
-  require has_final_test_set(fold.window, before, plan, end, none), ends_in_time(plan, now)
-  require has_right_sets(fold, before, plan, end), has_right_sets(again, after, plan, now)
-  claim again.training == fold.training
-  claim again.test == fold.test
-  claim again.overdue == fold.overdue
-  claim again.purged == fold.purged
-
-  one_order(fold.training, again.training, before, after)
-  one_order(fold.test, again.test, before, after)
-  one_order(fold.overdue, again.overdue, before, after)
-  one_order(positions_of(fold.purged), positions_of(again.purged), before, after)
-}
-
-// The same positions can be put in order in only one way.
-proof fn one_order(first: [Size], second: [Size], before: [Item], after: [Item]) {
-  require is_in_order(first, before), is_in_order(second, after), before.size <= after.size
-  require every position, item in before { after[position].began == item.began }
-  require every position in first { second.has(position) }
-  require every position in second { first.has(position) }
-  claim first == second
-}

@@ -7,7 +7,8 @@ pub module
 // condition calls a function. So write that as a plain `require`, which this line proves too.
 must not panic
 
-part schedule, timeline, deadline, purge, folds, refusals, promises, replay
+part schedule, timeline, deadline, purge, folds, refusals, promises
+part promises/later_data, promises/replay
 
 // Every fold is in one of these lists, and each list is in order of time.
 pub data Split {

@@ -83,7 +83,8 @@ fn main() {
 }
 END
 
-functions=$(sed -nE 's/^(pub|export) (inline )?fn ([A-Za-z]+\.)?([a-z0-9_]+).*/\4/p' "$package"/*.stet)
+functions=$(sed -nE 's/^(pub|export) (inline )?fn ([A-Za-z]+\.)?([a-z0-9_]+).*/\4/p' \
+  "$package"/*.stet "$package"/promises/*.stet)
 for name in ${functions:?}; do
   grep -qF ".$name(" src/main.stet || { echo "use_everything has to call $name" >&2; exit 1; }
 done
