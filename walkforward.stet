@@ -7,8 +7,13 @@ pub module
 // condition calls a function. So write that as a plain `require`, which this line proves too.
 must not panic
 
-part schedule, timeline, deadline, purge, folds, refusals, promises
-part promises/later_data, promises/replay
+part schedule, timeline, deadline, purge, folds, refusals
+
+// The promises are proved of what a caller gets from `split` and from a Splitter. They're worded
+// apart from the terms that the code's own claims use, so that a slip in those would show there.
+part promises/common, promises/inputs
+part promises/sets, promises/statuses      // These are about one call.
+part promises/later_data, promises/replay  // These compare two calls.
 
 // Every fold is in one of these lists, and each list is in order of time.
 pub data Split {

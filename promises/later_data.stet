@@ -294,12 +294,3 @@ proof fn sets_are_fixed(
   one_order(fold.overdue, again.overdue, before, after)
   one_order(positions_of(fold.purged), positions_of(again.purged), before, after)
 }
-
-// The same positions can be put in order in only one way.
-proof fn one_order(first: [Size], second: [Size], before: [Item], after: [Item]) {
-  require is_in_order(first, before), is_in_order(second, after), before.size <= after.size
-  require every position, item in before { after[position].began == item.began }
-  require every position in first { second.has(position) }
-  require every position in second { first.has(position) }
-  claim first == second
-}

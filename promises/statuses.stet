@@ -1,0 +1,164 @@
+// The promises about which status one call gives a fold, and how long a deadline lets it wait.
+
+part of walkforward
+
+// A caller can fit and score a forecast on it: it has enough items, few enough were left out, and
+// each has an outcome, which had come by `as_of` if that's given.
+spec fn can_be_scored(fold: Fold, items: [Item], plan: Plan, as_of: Moment?) -> Bool {
+  fold.training.size >= plan.min_training
+    and fold.test.size >= plan.min_test
+    and fold.overdue.size * (100 - plan.max_overdue) <= fold.test.size * plan.max_overdue
+    and every position in fold.training + fold.test {
+      items.get(position) is some(item)
+        and item.known is some(known)
+        and (as_of is not some(now) or known <= now)
+    }
+}
+
+pub proof fn split_offers_only_scorable_folds(items: [Item], plan: Plan, as_of: Moment?) {
+  claim if split(items, plan, as_of) returns folds {
+    every fold in folds.usable { can_be_scored(fold, items, plan, as_of) }
+  }
+}
+
+pub proof fn splitter_offers_only_scorable_folds(
+  items: [Item],
+  plan: Plan,
+  as_of: Moment?,
+  number: Int,
+) {
+  claim if Splitter(items, plan, as_of) returns splitter {
+    if 0 <= number < splitter.fold_count() and splitter.fold(number).status is :usable {
+      can_be_scored(splitter.fold(number), items, plan, as_of)
+    }
+  }
+}
+
+// A call whose data reached past the item's deadline would be refused.
+spec fn never_passes(wait: Duration, position: Size, items: [Item], plan: Plan) -> Bool {
+  items.get(position) is some(item) and not ends_in_time(plan, item.began + wait + 1us)
+}
+
+// Nobody waits for a fold longer than the deadline. It then scores no late item, and it never gives
+// up on one whose outcome was on time, or still could be. `end` is the time that the data reaches.
+spec fn keeps_deadline(fold: Fold, items: [Item], plan: Plan, end: Moment) -> Bool {
+  wait = plan.deadline else return fold.overdue.is_empty()
+  (if fold.status is :test_period_open | :outcomes_pending {
+    end - fold.window.test.end < wait
+  } else {
+    every position in fold.test {
+      settled_within(wait, position, items)
+        or (fold.status is :too_small(_) and never_passes(wait, position, items, plan))
+    }
+  })
+    and every position in fold.overdue {
+      items.get(position) is some(item)
+        and end - item.began > wait
+        and not settled_within(wait, position, items)
+    }
+}
+
+pub proof fn split_keeps_deadline(items: [Item], plan: Plan, as_of: Moment?) {
+  claim if split(items, plan, as_of) returns folds {
+    every fold in folds.listed() {
+      end_of(items, as_of) is some(end) and keeps_deadline(fold, items, plan, end)
+    }
+  }
+
+  if split(items, plan, as_of) returns folds and end_of(items, as_of) is some(end) {
+    prove every fold in folds.listed() { keeps_deadline(fold, items, plan, end) } by {
+      right_fold_keeps_deadline(fold, items, plan, end, as_of)
+    }
+  }
+}
+
+pub proof fn splitter_keeps_deadline(items: [Item], plan: Plan, as_of: Moment?, number: Int) {
+  claim if Splitter(items, plan, as_of) returns splitter {
+    if 0 <= number < splitter.fold_count() {
+      end_of(items, as_of) is some(end) and keeps_deadline(splitter.fold(number), items, plan, end)
+    }
+  }
+
+  if Splitter(items, plan, as_of) returns splitter and end_of(items, as_of) is some(end) {
+    if 0 <= number < splitter.fold_count() {
+      right_fold_keeps_deadline(splitter.fold(number), items, plan, end, as_of)
+    }
+  }
+}
+
+proof fn right_fold_keeps_deadline(
+  fold: Fold,
+  items: [Item],
+  plan: Plan,
+  end: Moment,
+  as_of: Moment?,
+) {
+  require plan.is_valid(), end_of(items, as_of) == end, is_fold_of(fold, items, plan, as_of)
+  claim keeps_deadline(fold, items, plan, end)
+}
+
+// Nobody chases outcomes for nothing. Once its test period is over, a fold is called too small if
+// it is, unless it's waiting for an item that could still become overdue. No other fold is.
+spec fn is_judged_for_size(fold: Fold, items: [Item], plan: Plan, as_of: Moment?) -> Bool {
+  is_over = end_of(items, as_of) is some(end) and end >= fold.window.test.end
+  is_short = fold.training.size < plan.min_training or fold.test.size < plan.min_test
+  may_change = plan.deadline is some(wait) and any position in fold.test {
+    items.get(position) is some(item)
+      and not never_passes(wait, position, items, plan)
+      and (not settled_within(wait, position, items)
+        or (item.known is some(known) and as_of is some(now) and now < known))
+  }
+
+  (fold.status is :too_small(_)) == (is_over and is_short and not may_change)
+}
+
+// No good fold is withheld. It's usable if its test period is over, it can be scored and none of
+// its test items was late.
+spec fn is_offered_if_good(fold: Fold, items: [Item], plan: Plan, as_of: Moment?) -> Bool {
+  is_over = end_of(items, as_of) is some(end) and end >= fold.window.test.end
+  is_on_time = plan.deadline is not some(wait)
+    or every position in fold.test { settled_within(wait, position, items) }
+  (fold.status is :usable) == (is_over and is_on_time and can_be_scored(fold, items, plan, as_of))
+}
+
+pub proof fn split_judges_folds_promptly(items: [Item], plan: Plan, as_of: Moment?) {
+  claim if split(items, plan, as_of) returns folds {
+    every fold in folds.listed() {
+      is_judged_for_size(fold, items, plan, as_of) and is_offered_if_good(fold, items, plan, as_of)
+    }
+  }
+
+  if split(items, plan, as_of) returns folds {
+    prove every fold in folds.listed() {
+      is_judged_for_size(fold, items, plan, as_of) and is_offered_if_good(fold, items, plan, as_of)
+    } by {
+      right_fold_is_judged_promptly(fold, items, plan, as_of)
+    }
+  }
+}
+
+pub proof fn splitter_judges_folds_promptly(
+  items: [Item],
+  plan: Plan,
+  as_of: Moment?,
+  number: Int,
+) {
+  claim if Splitter(items, plan, as_of) returns splitter {
+    if 0 <= number < splitter.fold_count() {
+      is_judged_for_size(splitter.fold(number), items, plan, as_of)
+        and is_offered_if_good(splitter.fold(number), items, plan, as_of)
+    }
+  }
+
+  if Splitter(items, plan, as_of) returns splitter {
+    if 0 <= number < splitter.fold_count() {
+      right_fold_is_judged_promptly(splitter.fold(number), items, plan, as_of)
+    }
+  }
+}
+
+proof fn right_fold_is_judged_promptly(fold: Fold, items: [Item], plan: Plan, as_of: Moment?) {
+  require plan.is_valid(), is_fold_of(fold, items, plan, as_of)
+  claim is_judged_for_size(fold, items, plan, as_of)
+  claim is_offered_if_good(fold, items, plan, as_of)
+}
