@@ -15,6 +15,18 @@ spec fn has_no_leak(fold: Fold, items: [Item], gap: Duration) -> Bool {
   }
 }
 
+pub proof fn split_never_leaks(items: [Item], plan: Plan, as_of: Moment?) {
+  claim if split(items, plan, as_of) returns folds {
+    every fold in folds.listed() { has_no_leak(fold, items, plan.gap) }
+  }
+}
+
+pub proof fn splitter_never_leaks(items: [Item], plan: Plan, as_of: Moment?, number: Int) {
+  claim if Splitter(items, plan, as_of) returns splitter {
+    if 0 <= number < splitter.fold_count() { has_no_leak(splitter.fold(number), items, plan.gap) }
+  }
+}
+
 // Every training item began before every test item, so those that began together are never split.
 spec fn splits_no_tie(fold: Fold, items: [Item]) -> Bool {
   every trained in fold.training {
@@ -24,20 +36,15 @@ spec fn splits_no_tie(fold: Fold, items: [Item]) -> Bool {
   }
 }
 
-pub proof fn split_never_leaks(items: [Item], plan: Plan, as_of: Moment?) {
+pub proof fn split_never_splits_ties(items: [Item], plan: Plan, as_of: Moment?) {
   claim if split(items, plan, as_of) returns folds {
-    every fold in folds.listed() {
-      has_no_leak(fold, items, plan.gap) and splits_no_tie(fold, items)
-    }
+    every fold in folds.listed() { splits_no_tie(fold, items) }
   }
 }
 
-pub proof fn splitter_never_leaks(items: [Item], plan: Plan, as_of: Moment?, number: Int) {
+pub proof fn splitter_never_splits_ties(items: [Item], plan: Plan, as_of: Moment?, number: Int) {
   claim if Splitter(items, plan, as_of) returns splitter {
-    if 0 <= number < splitter.fold_count() {
-      has_no_leak(splitter.fold(number), items, plan.gap)
-        and splits_no_tie(splitter.fold(number), items)
-    }
+    if 0 <= number < splitter.fold_count() { splits_no_tie(splitter.fold(number), items) }
   }
 }
 
