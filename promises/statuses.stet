@@ -2,38 +2,6 @@
 
 part of walkforward
 
-// A caller can fit and score a forecast on it: it has enough items, few enough were left out, and
-// each has an outcome, which had come by `as_of` if that's given.
-spec fn can_be_scored(fold: Fold, items: [Item], plan: Plan, as_of: Moment?) -> Bool {
-  fold.training.size >= plan.min_training
-    and fold.test.size >= plan.min_test
-    and fold.overdue.size * (100 - plan.max_overdue) <= fold.test.size * plan.max_overdue
-    and every position in fold.training + fold.test {
-      items.get(position) is some(item)
-        and item.known is some(known)
-        and (as_of is not some(now) or known <= now)
-    }
-}
-
-pub proof fn split_offers_only_scorable_folds(items: [Item], plan: Plan, as_of: Moment?) {
-  claim if split(items, plan, as_of) returns folds {
-    every fold in folds.usable { can_be_scored(fold, items, plan, as_of) }
-  }
-}
-
-pub proof fn splitter_offers_only_scorable_folds(
-  items: [Item],
-  plan: Plan,
-  as_of: Moment?,
-  number: Int,
-) {
-  claim if Splitter(items, plan, as_of) returns splitter {
-    if 0 <= number < splitter.fold_count() and splitter.fold(number).status is :usable {
-      can_be_scored(splitter.fold(number), items, plan, as_of)
-    }
-  }
-}
-
 // A call whose data reached past the item's deadline would be refused.
 spec fn never_passes(wait: Duration, position: Size, items: [Item], plan: Plan) -> Bool {
   items.get(position) is some(item) and not ends_in_time(plan, item.began + wait + 1us)
@@ -112,8 +80,21 @@ spec fn is_judged_for_size(fold: Fold, items: [Item], plan: Plan, as_of: Moment?
   (fold.status is :too_small(_)) == (is_over and is_short and not may_change)
 }
 
-// No good fold is withheld. It's usable if its test period is over, it can be scored and none of
-// its test items was late.
+// A caller can fit and score a forecast on it: it has enough items, few enough were left out, and
+// each has an outcome, which had come by `as_of` if that's given.
+spec fn can_be_scored(fold: Fold, items: [Item], plan: Plan, as_of: Moment?) -> Bool {
+  fold.training.size >= plan.min_training
+    and fold.test.size >= plan.min_test
+    and fold.overdue.size * (100 - plan.max_overdue) <= fold.test.size * plan.max_overdue
+    and every position in fold.training + fold.test {
+      items.get(position) is some(item)
+        and item.known is some(known)
+        and (as_of is not some(now) or known <= now)
+    }
+}
+
+// Every good fold is offered, and no other. It's usable exactly when its test period is over, it
+// can be scored and none of its test items was late.
 spec fn is_offered_if_good(fold: Fold, items: [Item], plan: Plan, as_of: Moment?) -> Bool {
   is_over = end_of(items, as_of) is some(end) and end >= fold.window.test.end
   is_on_time = plan.deadline is not some(wait)
@@ -121,28 +102,28 @@ spec fn is_offered_if_good(fold: Fold, items: [Item], plan: Plan, as_of: Moment?
   (fold.status is :usable) == (is_over and is_on_time and can_be_scored(fold, items, plan, as_of))
 }
 
-pub proof fn split_judges_folds_promptly(items: [Item], plan: Plan, as_of: Moment?) {
+pub proof fn split_judges_folds_exactly(items: [Item], plan: Plan, as_of: Moment?) {
   claim if split(items, plan, as_of) returns folds {
     every fold in folds.listed() {
       is_judged_for_size(fold, items, plan, as_of) and is_offered_if_good(fold, items, plan, as_of)
     }
   }
 
+  // That goes by a fold's status, and this carries it over to a caller who just reads `usable`.
+  claim if split(items, plan, as_of) returns folds {
+    every fold in folds.usable { fold.status is :usable }
+  }
+
   if split(items, plan, as_of) returns folds {
     prove every fold in folds.listed() {
       is_judged_for_size(fold, items, plan, as_of) and is_offered_if_good(fold, items, plan, as_of)
     } by {
-      right_fold_is_judged_promptly(fold, items, plan, as_of)
+      right_fold_is_judged_exactly(fold, items, plan, as_of)
     }
   }
 }
 
-pub proof fn splitter_judges_folds_promptly(
-  items: [Item],
-  plan: Plan,
-  as_of: Moment?,
-  number: Int,
-) {
+pub proof fn splitter_judges_folds_exactly(items: [Item], plan: Plan, as_of: Moment?, number: Int) {
   claim if Splitter(items, plan, as_of) returns splitter {
     if 0 <= number < splitter.fold_count() {
       is_judged_for_size(splitter.fold(number), items, plan, as_of)
@@ -152,12 +133,12 @@ pub proof fn splitter_judges_folds_promptly(
 
   if Splitter(items, plan, as_of) returns splitter {
     if 0 <= number < splitter.fold_count() {
-      right_fold_is_judged_promptly(splitter.fold(number), items, plan, as_of)
+      right_fold_is_judged_exactly(splitter.fold(number), items, plan, as_of)
     }
   }
 }
 
-proof fn right_fold_is_judged_promptly(fold: Fold, items: [Item], plan: Plan, as_of: Moment?) {
+proof fn right_fold_is_judged_exactly(fold: Fold, items: [Item], plan: Plan, as_of: Moment?) {
   require plan.is_valid(), is_fold_of(fold, items, plan, as_of)
   claim is_judged_for_size(fold, items, plan, as_of)
   claim is_offered_if_good(fold, items, plan, as_of)
