@@ -27,9 +27,9 @@ spec fn is_later_call(
     and ((as_of is none and later is none) or (end_of(after, later) is some(now) and now >= time))
 }
 
-// A call whose `as_of` is before one of the fold's test outcomes is a replay of an earlier time,
-// and isn't later data for that fold. That goes only for the outcomes that the first call counted.
-spec fn is_replay(fold: Fold, items: [Item], as_of: Moment?, later: Moment?) -> Bool {
+// The second call's `as_of` is before one of the fold's test outcomes that the first call counted.
+// It then knows less about that fold, which may be waiting again.
+spec fn hides_outcome(fold: Fold, items: [Item], as_of: Moment?, later: Moment?) -> Bool {
   later is some(now) and any position in fold.test {
     items.get(position) is some(item)
       and item.known is some(known)
@@ -39,7 +39,8 @@ spec fn is_replay(fold: Fold, items: [Item], as_of: Moment?, later: Moment?) -> 
 }
 
 // Adding later data never changes a fold that was already complete. This would be false if a fold
-// were called complete too soon. The second call can only be a replay if the first gave no `as_of`.
+// were called complete too soon. The second call can only hide an outcome if the first gave no
+// `as_of`.
 pub proof fn split_keeps_complete_folds(
   before: [Item],
   as_of: Moment?,
@@ -51,14 +52,14 @@ pub proof fn split_keeps_complete_folds(
     and is_later_call(before, as_of, after, later, reached)
   claim if split(before, plan, as_of) returns first and split(after, plan, later) returns second {
     (every fold in first.usable {
-      second.usable.has(fold) or (as_of is none and is_replay(fold, before, as_of, later))
+      second.usable.has(fold) or (as_of is none and hides_outcome(fold, before, as_of, later))
     })
       and (every fold in first.too_small {
-        second.too_small.has(fold) or (as_of is none and is_replay(fold, before, as_of, later))
+        second.too_small.has(fold) or (as_of is none and hides_outcome(fold, before, as_of, later))
       })
       and every fold in first.too_many_overdue {
         second.too_many_overdue.has(fold)
-          or (as_of is none and is_replay(fold, before, as_of, later))
+          or (as_of is none and hides_outcome(fold, before, as_of, later))
       }
   }
 
@@ -66,19 +67,19 @@ pub proof fn split_keeps_complete_folds(
       and split(after, plan, later) returns second
       and end_of(before, as_of) is some(reached) {
     prove every fold in first.usable {
-      second.usable.has(fold) or is_replay(fold, before, as_of, later)
+      second.usable.has(fold) or hides_outcome(fold, before, as_of, later)
     } by {
       complete_fold_is_kept(fold, second, before, as_of, after, later, plan, reached)
     }
 
     prove every fold in first.too_small {
-      second.too_small.has(fold) or is_replay(fold, before, as_of, later)
+      second.too_small.has(fold) or hides_outcome(fold, before, as_of, later)
     } by {
       complete_fold_is_kept(fold, second, before, as_of, after, later, plan, reached)
     }
 
     prove every fold in first.too_many_overdue {
-      second.too_many_overdue.has(fold) or is_replay(fold, before, as_of, later)
+      second.too_many_overdue.has(fold) or hides_outcome(fold, before, as_of, later)
     } by {
       complete_fold_is_kept(fold, second, before, as_of, after, later, plan, reached)
     }
@@ -100,7 +101,7 @@ pub proof fn splitter_keeps_complete_folds(
     if 0 <= number < first.fold_count() and first.fold(number).is_complete() {
       number < second.fold_count()
         and (second.fold(number) == first.fold(number)
-          or (as_of is none and is_replay(first.fold(number), before, as_of, later)))
+          or (as_of is none and hides_outcome(first.fold(number), before, as_of, later)))
     }
   }
 
@@ -110,7 +111,7 @@ pub proof fn splitter_keeps_complete_folds(
 }
 
 // By `time`, the fold's test period is over, and the deadlines of its overdue items have passed.
-spec fn comes_after(time: Moment, fold: Fold, items: [Item], plan: Plan) -> Bool {
+spec fn is_closed_by(time: Moment, fold: Fold, items: [Item], plan: Plan) -> Bool {
   time >= fold.window.test.end and every position in fold.overdue {
     if items.get(position) is some(item) and plan.deadline is some(wait) {
       time - item.began > wait
@@ -129,8 +130,8 @@ pub proof fn split_keeps_earlier_folds(
   fold: Fold,
   time: Moment,
 ) {
-  require comes_after(time, fold, before, plan), is_later_call(before, as_of, after, later, time)
-  require not is_replay(fold, before, as_of, later)
+  require is_closed_by(time, fold, before, plan), is_later_call(before, as_of, after, later, time)
+  require not hides_outcome(fold, before, as_of, later)
   claim if split(before, plan, as_of) returns first and split(after, plan, later) returns second {
     (if first.usable.has(fold) { second.usable.has(fold) })
       and (if first.too_small.has(fold) { second.too_small.has(fold) })
@@ -157,11 +158,11 @@ pub proof fn splitter_keeps_earlier_folds(
       and Splitter(after, plan, later) returns second {
     if 0 <= number < first.fold_count()
         and first.fold(number).is_complete()
-        and comes_after(time, first.fold(number), before, plan)
+        and is_closed_by(time, first.fold(number), before, plan)
         and is_later_call(before, as_of, after, later, time) {
       number < second.fold_count()
         and (second.fold(number) == first.fold(number)
-          or is_replay(first.fold(number), before, as_of, later))
+          or hides_outcome(first.fold(number), before, as_of, later))
     }
   }
 
@@ -169,7 +170,7 @@ pub proof fn splitter_keeps_earlier_folds(
     if 0 <= number < first.fold_count() {
       fold = first.fold(number)
       if fold.is_complete()
-          and comes_after(time, fold, before, plan)
+          and is_closed_by(time, fold, before, plan)
           and is_later_call(before, as_of, after, later, time) {
         layout_is_kept(fold, before, as_of, after, later, plan, time)
         complete_fold_is_fixed(fold, second.fold(number), before, as_of, after, later, plan, time)
@@ -188,14 +189,14 @@ proof fn complete_fold_is_kept(
   plan: Plan,
   time: Moment,
 ) {
-  require plan.is_valid(), comes_after(time, fold, before, plan)
+  require plan.is_valid(), is_closed_by(time, fold, before, plan)
   require is_later_call(before, as_of, after, later, time)
   require is_laid_out(fold.number, before, plan, as_of),
     is_fold_of(fold, before, plan, as_of),
     fold.is_complete()
   require is_acceptable(after, plan, later), has_only_right_folds(second, after, plan, later)
   require second.has_number(fold.number) == is_laid_out(fold.number, after, plan, later)
-  claim is_replay(fold, before, as_of, later) or match fold.status {
+  claim hides_outcome(fold, before, as_of, later) or match fold.status {
     :usable => second.usable.has(fold)
     :too_small(_) => second.too_small.has(fold)
     else => second.too_many_overdue.has(fold)
@@ -231,13 +232,13 @@ proof fn layout_is_kept(
   plan: Plan,
   time: Moment,
 ) {
-  require plan.is_valid(), comes_after(time, fold, before, plan)
+  require plan.is_valid(), is_closed_by(time, fold, before, plan)
   require is_later_call(before, as_of, after, later, time)
   require is_laid_out(fold.number, before, plan, as_of),
     is_fold_of(fold, before, plan, as_of),
     fold.is_complete()
   claim start_of(after, plan) == start_of(before, plan)
-  claim end_of(after, later) is some(now) and comes_after(now, fold, before, plan)
+  claim end_of(after, later) is some(now) and is_closed_by(now, fold, before, plan)
   claim is_laid_out(fold.number, after, plan, later)
 }
 
@@ -251,14 +252,14 @@ proof fn complete_fold_is_fixed(
   plan: Plan,
   time: Moment,
 ) {
-  require plan.is_valid(), comes_after(time, fold, before, plan)
+  require plan.is_valid(), is_closed_by(time, fold, before, plan)
   require is_later_call(before, as_of, after, later, time)
   require is_laid_out(fold.number, before, plan, as_of),
     is_fold_of(fold, before, plan, as_of),
     fold.is_complete()
   require is_acceptable(after, plan, later)
   require again.number == fold.number, is_fold_of(again, after, plan, later)
-  claim again == fold or is_replay(fold, before, as_of, later)
+  claim again == fold or hides_outcome(fold, before, as_of, later)
 
   // The window stays where it was, and all that's new comes after it.
   prove again.window == fold.window and adds_only_later_data(before, after, time)
@@ -281,7 +282,7 @@ proof fn sets_are_fixed(
   require again.window == fold.window
   require fold.window.training.end <= fold.window.test.start < fold.window.test.end
   require adds_only_later_data(before, after, time)
-  require comes_after(time, fold, before, plan), comes_after(now, fold, before, plan)
+  require is_closed_by(time, fold, before, plan), is_closed_by(now, fold, before, plan)
   require has_final_test_set(fold.window, before, plan, end, none), ends_in_time(plan, now)
   require has_right_sets(fold, before, plan, end), has_right_sets(again, after, plan, now)
   claim again.training == fold.training

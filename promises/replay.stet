@@ -1,5 +1,5 @@
-// The promise that setting `as_of` back gives the complete folds that a caller would have got on
-// that date.
+// A replay is a call whose `as_of` is set back to an earlier date. The promise is that it gives the
+// complete folds that a caller would have got on that date.
 
 part of walkforward
 

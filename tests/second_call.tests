@@ -33,14 +33,14 @@ test "a record that arrives late changes the fold it falls in, and not an earlie
   expect after.usable[1].test == [17, 23, 18, 19, 20, 21]
 }
 
-test "an as_of before one of a fold's test outcomes is a replay for that fold alone" {
+test "an as_of before one of a fold's test outcomes hides it, and only that fold waits" {
   var items = daily(23)
   items[16].known = on(40)
   plan = each(long_plan, long_expanding)
   before = split(items, plan, as_of: each(none, some(on(40))))
-  replayed = split(items, plan, as_of: on(40) - 1us)
+  after = split(items, plan, as_of: on(40) - 1us)
   expect numbers(before.usable)[..2] == [0, 1]
-  expect replayed.incomplete[0] == Fold { ..before.usable[0], status: :outcomes_pending }
-  expect replayed.usable[0] == before.usable[1]
+  expect after.incomplete[0] == Fold { ..before.usable[0], status: :outcomes_pending }
+  expect after.usable[0] == before.usable[1]
   expect split(items, plan, as_of: on(40)).usable[..2] == before.usable[..2]
 }
