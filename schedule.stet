@@ -21,7 +21,8 @@ pub data Plan {
   // So is one with fewer test items than this.
   min_test: Size = 1,
   // How long after an item began its outcome may come. A test item with none by then is overdue,
-  // and is left out. By default, a fold waits for every outcome.
+  // and is left out. With no deadline, nothing is overdue, so a fold that's large enough waits for
+  // every test outcome, however long that takes.
   deadline: Duration? = none,
   // The largest share of a test period's items that may be overdue, as a percentage from 0 to 100.
   max_overdue: Int = 100,

@@ -29,13 +29,6 @@ fn Timeline.new(take items: List<Item>) -> Timeline fails Problem {
 
 fn Item.is_known_before_it_began(self) -> Bool { @known is some(known) and known < @began }
 
-// An outcome that misses the deadline is like a missing one. Without an `as_of`, any other counts,
-// however far ahead it's dated.
-fn Item.is_pending(self, deadline: Duration?, as_of: Moment?) -> Bool {
-  known = @known else return true
-  not @is_on_time(deadline) or (as_of is some(now) and known > now)
-}
-
 fn Timeline.earliest(self) -> Moment? {
   claim result == @items.map(item => item.began).min()
 

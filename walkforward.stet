@@ -7,7 +7,7 @@ pub module
 // condition calls a function. So write that as a plain `require`, which this line proves too.
 must not panic
 
-part schedule, timeline, deadline, purge, folds, refusals
+part schedule, timeline, deadline, purge, folds, status, refusals
 
 // The promises are proved of what a caller gets from `split` and from a Splitter. They're worded
 // apart from the terms that the code's own claims use, so that a slip in those would show there.
