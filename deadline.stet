@@ -3,8 +3,6 @@
 
 part of walkforward
 
-const end_of_time = Moment.epoch() + (1 << 59) * 1us
-
 // With no deadline, any outcome is on time.
 fn Item.is_on_time(self, deadline: Duration?) -> Bool {
   known = @known else return false
@@ -16,10 +14,9 @@ fn Item.is_overdue(self, deadline: Duration?, end: Moment) -> Bool {
   deadline is some(wait) and end - @began > wait and not @is_on_time(wait)
 }
 
-// Data is refused if it reaches further than one test length before the end of time.
+// A deadline never passes if data that reached past it would be refused.
 fn Item.has_deadline_that_can_pass(self, plan: Plan) -> Bool {
-  furthest = end_of_time - plan.test
-  plan.deadline is some(wait) and furthest - @began > wait
+  plan.deadline is some(wait) and plan.furthest_reach() - @began > wait
 }
 
 // The claims' terms.
@@ -43,5 +40,6 @@ spec fn is_overdue_at(end: Moment, item: Item, plan: Plan) -> Bool {
 
 // A call that's accepted could reach past the item's deadline.
 spec fn can_expire(item: Item, plan: Plan) -> Bool {
-  plan.deadline is some(wait) and deadline_micros(item, wait) + plan.test.micros() < 1 << 59
+  plan.deadline is some(wait)
+    and deadline_micros(item, wait) + plan.test.micros() < last_moment_micros()
 }

@@ -55,6 +55,13 @@ fn Plan.check(self) fails Problem {
   if @mature_training and @deadline is none { fail :deadline_missing }
 }
 
+// The last time that a Moment can hold: 2^59 microseconds, or about 18,000 years, after 1970.
+const end_of_time = Moment.epoch() + (1 << 59) * 1us
+
+// How far the data may reach. A test period that started any later would run past the end of time,
+// where a Moment's arithmetic clamps, and so would silently be shortened.
+fn Plan.furthest_reach(self) -> Moment { end_of_time - @test }
+
 // The windows of a plan whose first training period begins at `start`. There's one for each test
 // period that has begun by `end`, which is the time that the data reaches.
 type Schedule { plan: Plan, start: Moment, end: Moment }
@@ -67,9 +74,7 @@ fn Schedule.new(plan: Plan, start: Moment, end: Moment) -> Schedule fails Proble
   }
 
   plan.check()
-
-  // A Moment's arithmetic clamps, which would silently shorten a test period.
-  if (end + plan.test) - end != plan.test { fail :past_end_of_time }
+  if end > plan.furthest_reach() { fail :past_end_of_time }
   Schedule { plan, start, end }
 }
 
@@ -119,9 +124,13 @@ spec fn first_training_micros(plan: Plan) -> Int {
   }
 }
 
+// The top of a Moment's range. It's written apart from `end_of_time`, so that a slip there would
+// show.
+spec fn last_moment_micros() -> Int { 1 << 59 }
+
 // A test period that starts by `end` ends at a time that a Moment can hold.
 spec fn ends_in_time(plan: Plan, end: Moment) -> Bool {
-  end.micros() + plan.test.micros() <= 1 << 59
+  end.micros() + plan.test.micros() <= last_moment_micros()
 }
 
 spec fn test_start_micros(plan: Plan, start: Moment, number: Int) -> Int {

@@ -2,7 +2,7 @@
 // at every item for every fold.
 
 import walkforward { Fold, Item, Period, Plan, Purged, Shortage, Splitter, Status, Window }
-import ./helpers { folds_of }
+import ./helpers { folds_of, last_moment }
 
 // The ranges are small, so that times often tie and land on boundaries.
 type Hour = Int where -3 <= it <= 14
@@ -228,7 +228,8 @@ test "any times and lengths give exact folds or a refusal" (items: List<Item>, d
       :deadline_negative => plan.deadline is some(wait) and wait < 0s
       :max_overdue_out_of_range => plan.max_overdue < 0 or plan.max_overdue > 100
       :deadline_missing => plan.mature_training and plan.deadline is none
-      :past_end_of_time => items.any(item => item.began.micros() + plan.test.micros() > 1 << 59)
+      :past_end_of_time =>
+        items.any(item => item.began.micros() + plan.test.micros() > last_moment.micros())
       :known_before_began(position) =>
         items[position].known is some(known) and known < items[position].began
     }
