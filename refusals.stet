@@ -1,4 +1,4 @@
-// Why a plan or a list of items is refused.
+// Why input is refused, and the checks for it. `Splitter.new` runs each once, in this order.
 
 part of walkforward
 
@@ -29,6 +29,35 @@ Problem is Shown {
       :known_before_began(position) => "the outcome of item {position} is known before it began"
     }
   }
+}
+
+fn Plan.check(self) fails Problem {
+  claim succeeds == @is_valid()
+
+  if @training.length() <= 0s { fail :training_not_positive }
+  if @test <= 0s { fail :test_not_positive }
+  if @step <= 0s { fail :step_not_positive }
+  if @gap < 0s { fail :gap_negative }
+  if @deadline is some(wait) and wait < 0s { fail :deadline_negative }
+  if @max_overdue < 0 or @max_overdue > 100 { fail :max_overdue_out_of_range }
+  if @mature_training and @deadline is none { fail :deadline_missing }
+}
+
+fn check_items(items: [Item]) fails Problem {
+  claim fails == any item in items { item.known is some(known) and known < item.began }
+
+  // That's most likely two columns that were swapped, which would hide real leaks.
+  if items.find_where(item => item.is_known_before_it_began()) is some(position) {
+    fail :known_before_began(position)
+  }
+}
+
+fn Item.is_known_before_it_began(self) -> Bool { @known is some(known) and known < @began }
+
+fn Plan.check_reach(self, end: Moment) fails Problem {
+  claim succeeds == ends_in_time(self, end)
+
+  if end > @furthest_reach() { fail :past_end_of_time }
 }
 
 // The claims' terms.

@@ -43,18 +43,6 @@ fn Training.length(self) -> Duration {
   }
 }
 
-fn Plan.check(self) fails Problem {
-  claim succeeds == @is_valid()
-
-  if @training.length() <= 0s { fail :training_not_positive }
-  if @test <= 0s { fail :test_not_positive }
-  if @step <= 0s { fail :step_not_positive }
-  if @gap < 0s { fail :gap_negative }
-  if @deadline is some(wait) and wait < 0s { fail :deadline_negative }
-  if @max_overdue < 0 or @max_overdue > 100 { fail :max_overdue_out_of_range }
-  if @mature_training and @deadline is none { fail :deadline_missing }
-}
-
 // The last time that a Moment can hold: 2^59 microseconds, or about 18,000 years, after 1970.
 const end_of_time = Moment.epoch() + (1 << 59) * 1us
 
@@ -66,17 +54,6 @@ fn Plan.furthest_reach(self) -> Moment { end_of_time - @test }
 // period that has begun by `end`, which is the time that the data reaches.
 type Schedule { plan: Plan, start: Moment, end: Moment }
   claim @plan.is_valid() and ends_in_time(@plan, @end)
-
-fn Schedule.new(plan: Plan, start: Moment, end: Moment) -> Schedule fails Problem {
-  claim succeeds == (plan.is_valid() and ends_in_time(plan, end))
-  claim if succeeds {
-    result.plan == plan and result.start == start and result.end == end
-  }
-
-  plan.check()
-  if end > plan.furthest_reach() { fail :past_end_of_time }
-  Schedule { plan, start, end }
-}
 
 fn Schedule.count(self) -> Int {
   claim result >= 0

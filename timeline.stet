@@ -13,21 +13,13 @@ type Timeline { items: List<Item>, order: List<Size> }
   claim is_in_order(@order, @items)
   claim every position in 0..@items.size { @order.has(position) }
 
-fn Timeline.new(take items: List<Item>) -> Timeline fails Problem {
-  claim fails == any item in old items { item.known is some(known) and known < item.began }
-  claim if succeeds { result.items == old items }
-
-  // That's most likely two columns that were swapped, which would hide real leaks.
-  if items.find_where(item => item.is_known_before_it_began()) is some(position) {
-    fail :known_before_began(position)
-  }
+fn Timeline.new(take items: List<Item>) -> Timeline {
+  claim result.items == old items
 
   var order = List<Size>.filled_by(items.size, position => position)
   order.sort_by_int(position => items[position].began.micros())
   Timeline { items, order }
 }
-
-fn Item.is_known_before_it_began(self) -> Bool { @known is some(known) and known < @began }
 
 fn Timeline.earliest(self) -> Moment? {
   claim result == @items.map(item => item.began).min()

@@ -78,11 +78,12 @@ pub fn Splitter.new(items: [Item], plan: Plan, as_of: Moment? = none) -> Splitte
   claim if succeeds { result.is_for(items, plan, as_of) }
 
   plan.check()
+  check_items(items)
   timeline = Timeline(items)
-  start = plan.start else timeline.earliest()
-  end = as_of else timeline.latest()
-  if start is some(from) and end is some(to) {
-    Splitter { timeline, schedule: Schedule(plan, from, to), as_of }
+  if (plan.start else timeline.earliest()) is some(start)
+      and (as_of else timeline.latest()) is some(end) {
+    plan.check_reach(end)
+    Splitter { timeline, schedule: Schedule { plan, start, end }, as_of }
   } else {
     Splitter { timeline, schedule: none, as_of }
   }
