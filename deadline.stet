@@ -9,9 +9,9 @@ fn Item.is_on_time(self, deadline: Duration?) -> Bool {
   deadline is not some(wait) or known - @began <= wait
 }
 
-// `end` is the time that the data reaches. At the deadline itself, the outcome could still come.
-fn Item.is_overdue(self, deadline: Duration?, end: Moment) -> Bool {
-  deadline is some(wait) and end - @began > wait and not @is_on_time(wait)
+// At the deadline itself, the outcome could still come.
+fn Item.is_overdue(self, deadline: Duration?, reach: Moment) -> Bool {
+  deadline is some(wait) and reach - @began > wait and not @is_on_time(wait)
 }
 
 // A deadline never passes if data that reached past it would be refused.
@@ -32,10 +32,10 @@ spec fn is_mature_by(time: Moment, item: Item, plan: Plan) -> Bool {
   plan.deadline is not some(wait) or deadline_micros(item, wait) <= time.micros()
 }
 
-spec fn is_overdue_at(end: Moment, item: Item, plan: Plan) -> Bool {
+spec fn is_overdue_at(reach: Moment, item: Item, plan: Plan) -> Bool {
   plan.deadline is some(wait)
     and misses_deadline(item, plan)
-    and deadline_micros(item, wait) < end.micros()
+    and deadline_micros(item, wait) < reach.micros()
 }
 
 // A call that's accepted could reach past the item's deadline.

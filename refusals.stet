@@ -54,10 +54,10 @@ fn check_items(items: [Item]) fails Problem {
 
 fn Item.is_known_before_it_began(self) -> Bool { @known is some(known) and known < @began }
 
-fn Plan.check_reach(self, end: Moment) fails Problem {
-  claim succeeds == ends_in_time(self, end)
+fn Plan.check_reach(self, reach: Moment) fails Problem {
+  claim succeeds == ends_in_time(self, reach)
 
-  if end > @furthest_reach() { fail :past_end_of_time }
+  if reach > @furthest_reach() { fail :past_end_of_time }
 }
 
 // The claims' terms.
@@ -73,8 +73,8 @@ spec fn has_problem(problem: Problem, items: [Item], plan: Plan, as_of: Moment?)
     :max_overdue_out_of_range => not (0 <= plan.max_overdue <= 100)
     :deadline_missing => plan.mature_training and plan.deadline is none
     :past_end_of_time => start_of(items, plan) is not none
-      and end_of(items, as_of) is some(end)
-      and not ends_in_time(plan, end)
+      and reach_of(items, as_of) is some(reach)
+      and not ends_in_time(plan, reach)
     :known_before_began(position) =>
       items.get(position) is some(item) and item.known is some(known) and known < item.began
   }

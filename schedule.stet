@@ -51,18 +51,20 @@ const end_of_time = Moment.epoch() + (1 << 59) * 1us
 fn Plan.furthest_reach(self) -> Moment { end_of_time - @test }
 
 // The windows of a plan whose first training period begins at `start`. There's one for each test
-// period that has begun by `end`, which is the time that the data reaches.
-type Schedule { plan: Plan, start: Moment, end: Moment }
-  claim @plan.is_valid() and ends_in_time(@plan, @end)
+// period that has begun by `reach`, which is the time that the data reaches.
+type Schedule { plan: Plan, start: Moment, reach: Moment }
+  claim @plan.is_valid() and ends_in_time(@plan, @reach)
 
 fn Schedule.count(self) -> Int {
   claim result >= 0
   claim every number: Int {
-    if number >= 0 { (number < result) == has_begun(@plan, @start, @end, number) }
+    if number >= 0 {
+      (number < result) == has_begun(@plan, @start, @reach, number)
+    }
   }
 
   // This is in microseconds, since the sum of two Durations could clamp.
-  spare = (@end - @start).micros() - @plan.training.length().micros() - @plan.gap.micros()
+  spare = (@reach - @start).micros() - @plan.training.length().micros() - @plan.gap.micros()
   if spare < 0 { 0 } else { spare / @plan.step.micros() + 1 }
 }
 
@@ -105,17 +107,17 @@ spec fn first_training_micros(plan: Plan) -> Int {
 // show.
 spec fn last_moment_micros() -> Int { 1 << 59 }
 
-// A test period that starts by `end` ends at a time that a Moment can hold.
-spec fn ends_in_time(plan: Plan, end: Moment) -> Bool {
-  end.micros() + plan.test.micros() <= last_moment_micros()
+// A test period that starts by `reach` ends at a time that a Moment can hold.
+spec fn ends_in_time(plan: Plan, reach: Moment) -> Bool {
+  reach.micros() + plan.test.micros() <= last_moment_micros()
 }
 
 spec fn test_start_micros(plan: Plan, start: Moment, number: Int) -> Int {
   start.micros() + first_training_micros(plan) + plan.gap.micros() + number * plan.step.micros()
 }
 
-spec fn has_begun(plan: Plan, start: Moment, end: Moment, number: Int) -> Bool {
-  test_start_micros(plan, start, number) <= end.micros()
+spec fn has_begun(plan: Plan, start: Moment, reach: Moment, number: Int) -> Bool {
+  test_start_micros(plan, start, number) <= reach.micros()
 }
 
 spec fn is_window(window: Window, plan: Plan, start: Moment, number: Int) -> Bool {

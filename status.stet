@@ -30,7 +30,7 @@ fn Schedule.judge(
   overdue: [Size],
   as_of: Moment?,
 ) -> Status {
-  if @end < window.test.end { return :test_period_open }
+  if @reach < window.test.end { return :test_period_open }
 
   // A small fold only waits for an item that could become overdue, which would change the fold.
   if @plan.shortage(training.size, test.size) is some(shortage) {
@@ -58,7 +58,7 @@ fn Plan.has_too_many_overdue(self, test: Size, overdue: Size) -> Bool {
 // however far ahead it's dated.
 fn Item.is_pending(self, deadline: Duration?, as_of: Moment?) -> Bool {
   known = @known else return true
-  not @is_on_time(deadline) or (as_of is some(now) and known > now)
+  not @is_on_time(deadline) or (as_of is some(cutoff) and known > cutoff)
 }
 
 fn Item.may_become_overdue(self, plan: Plan, as_of: Moment?) -> Bool {
@@ -69,7 +69,7 @@ fn Item.may_become_overdue(self, plan: Plan, as_of: Moment?) -> Bool {
 
 spec fn has_outcome(item: Item, plan: Plan, as_of: Moment?) -> Bool {
   not misses_deadline(item, plan) and match as_of {
-    some(now) => is_known_by(item, now)
+    some(cutoff) => is_known_by(item, cutoff)
     none => item.known is not none
   }
 }
@@ -78,11 +78,11 @@ spec fn has_all_outcomes(
   window: Window,
   items: [Item],
   plan: Plan,
-  end: Moment,
+  reach: Moment,
   as_of: Moment?,
 ) -> Bool {
   every item in items {
-    if is_tested(item, window, plan, end) { has_outcome(item, plan, as_of) }
+    if is_tested(item, window, plan, reach) { has_outcome(item, plan, as_of) }
   }
 }
 
@@ -91,11 +91,11 @@ spec fn has_final_test_set(
   window: Window,
   items: [Item],
   plan: Plan,
-  end: Moment,
+  reach: Moment,
   as_of: Moment?,
 ) -> Bool {
   every item in items {
-    if is_tested(item, window, plan, end) and can_expire(item, plan) {
+    if is_tested(item, window, plan, reach) and can_expire(item, plan) {
       has_outcome(item, plan, as_of)
     }
   }
@@ -105,12 +105,12 @@ spec fn has_right_status(
   fold: Fold,
   items: [Item],
   plan: Plan,
-  end: Moment,
+  reach: Moment,
   as_of: Moment?,
 ) -> Bool {
-  is_over = fold.window.test.end <= end
-  has_outcomes = has_all_outcomes(fold.window, items, plan, end, as_of)
-  is_final = has_final_test_set(fold.window, items, plan, end, as_of)
+  is_over = fold.window.test.end <= reach
+  has_outcomes = has_all_outcomes(fold.window, items, plan, reach, as_of)
+  is_final = has_final_test_set(fold.window, items, plan, reach, as_of)
   is_enough = fold.training.size >= plan.min_training and fold.test.size >= plan.min_test
   has_few_overdue =
     100 * fold.overdue.size <= plan.max_overdue * (fold.test.size + fold.overdue.size)

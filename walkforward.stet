@@ -66,7 +66,9 @@ pub type Splitter {
   timeline: Timeline,
   // It's none if there are no items to take a missing `start` or `as_of` from.
   schedule: Schedule?,
-  // Only the caller's own `as_of` holds outcomes back. The schedule's end may come from the items.
+  // The schedule's `reach` decides which test periods and deadlines have passed. It's the same time
+  // as this, or else when the latest item began. But only the caller's own `as_of` is a cutoff for
+  // outcomes, so an outcome that's after the reach counts if this is none.
   as_of: Moment?,
 }
 
@@ -81,9 +83,9 @@ pub fn Splitter.new(items: [Item], plan: Plan, as_of: Moment? = none) -> Splitte
   check_items(items)
   timeline = Timeline(items)
   if (plan.start else timeline.earliest()) is some(start)
-      and (as_of else timeline.latest()) is some(end) {
-    plan.check_reach(end)
-    Splitter { timeline, schedule: Schedule { plan, start, end }, as_of }
+      and (as_of else timeline.latest()) is some(reach) {
+    plan.check_reach(reach)
+    Splitter { timeline, schedule: Schedule { plan, start, reach }, as_of }
   } else {
     Splitter { timeline, schedule: none, as_of }
   }
@@ -114,15 +116,15 @@ spec fn start_of(items: [Item], plan: Plan) -> Moment? {
   plan.start else items.map(item => item.began).min()
 }
 
-spec fn end_of(items: [Item], as_of: Moment?) -> Moment? {
+spec fn reach_of(items: [Item], as_of: Moment?) -> Moment? {
   as_of else items.map(item => item.began).max()
 }
 
 spec fn is_acceptable(items: [Item], plan: Plan, as_of: Moment?) -> Bool {
   plan.is_valid()
     and (every item in items { item.known is not some(known) or item.began <= known })
-    and if start_of(items, plan) is not none and end_of(items, as_of) is some(end) {
-      ends_in_time(plan, end)
+    and if start_of(items, plan) is not none and reach_of(items, as_of) is some(reach) {
+      ends_in_time(plan, reach)
     } else {
       true
     }
@@ -132,38 +134,38 @@ spec fn Splitter.is_for(self, items: [Item], plan: Plan, as_of: Moment?) -> Bool
   @timeline.items == items and @as_of == as_of and match @schedule {
     some(schedule) => schedule.plan == plan
       and start_of(items, plan) == schedule.start
-      and end_of(items, as_of) == schedule.end
-    none => start_of(items, plan) is none or end_of(items, as_of) is none
+      and reach_of(items, as_of) == schedule.reach
+    none => start_of(items, plan) is none or reach_of(items, as_of) is none
   }
 }
 
 spec fn Splitter.has_fold(self, number: Int) -> Bool {
   @schedule is some(schedule)
     and number >= 0
-    and has_begun(schedule.plan, schedule.start, schedule.end, number)
+    and has_begun(schedule.plan, schedule.start, schedule.reach, number)
 }
 
 spec fn Splitter.is_own_fold(self, fold: Fold) -> Bool {
   @schedule is some(schedule)
     and is_window(fold.window, schedule.plan, schedule.start, fold.number)
-    and has_right_sets(fold, @timeline.items, schedule.plan, schedule.end)
-    and has_right_status(fold, @timeline.items, schedule.plan, schedule.end, @as_of)
+    and has_right_sets(fold, @timeline.items, schedule.plan, schedule.reach)
+    and has_right_status(fold, @timeline.items, schedule.plan, schedule.reach, @as_of)
 }
 
 spec fn is_laid_out(number: Int, items: [Item], plan: Plan, as_of: Moment?) -> Bool {
   start_of(items, plan) is some(start)
-    and end_of(items, as_of) is some(end)
+    and reach_of(items, as_of) is some(reach)
     and number >= 0
-    and has_begun(plan, start, end, number)
+    and has_begun(plan, start, reach, number)
 }
 
 spec fn is_fold_of(fold: Fold, items: [Item], plan: Plan, as_of: Moment?) -> Bool {
   opaque
   start_of(items, plan) is some(start)
-    and end_of(items, as_of) is some(end)
+    and reach_of(items, as_of) is some(reach)
     and is_window(fold.window, plan, start, fold.number)
-    and has_right_sets(fold, items, plan, end)
-    and has_right_status(fold, items, plan, end, as_of)
+    and has_right_sets(fold, items, plan, reach)
+    and has_right_status(fold, items, plan, reach, as_of)
 }
 
 spec fn Split.has_number(self, number: Int) -> Bool {

@@ -6,28 +6,28 @@ import ./tests/helpers {
 }
 
 test "a rolling training period moves by the step" {
-  schedule = Schedule { plan: long_plan, start: on(0), end: on(30) }
+  schedule = Schedule { plan: long_plan, start: on(0), reach: on(30) }
   expect schedule.window(0) == Window { training: period(0, 10), test: period(12, 17) }
   expect schedule.window(3) == Window { training: period(15, 25), test: period(27, 32) }
 }
 
 test "an expanding training period grows by the step" {
-  schedule = Schedule { plan: long_expanding, start: on(0), end: on(30) }
+  schedule = Schedule { plan: long_expanding, start: on(0), reach: on(30) }
   expect schedule.window(0) == Window { training: period(0, 10), test: period(12, 17) }
   expect schedule.window(3) == Window { training: period(0, 25), test: period(27, 32) }
 }
 
 test "there's a window for each test period that has begun" {
-  expect Schedule { plan: long_plan, start: on(0), end: on(-5) }.count() == 0
-  expect Schedule { plan: long_plan, start: on(0), end: on(12) - 1us }.count() == 0
-  expect Schedule { plan: long_plan, start: on(0), end: on(12) }.count() == 1
-  expect Schedule { plan: long_plan, start: on(0), end: on(17) - 1us }.count() == 1
-  expect Schedule { plan: long_plan, start: on(0), end: on(17) }.count() == 2
+  expect Schedule { plan: long_plan, start: on(0), reach: on(-5) }.count() == 0
+  expect Schedule { plan: long_plan, start: on(0), reach: on(12) - 1us }.count() == 0
+  expect Schedule { plan: long_plan, start: on(0), reach: on(12) }.count() == 1
+  expect Schedule { plan: long_plan, start: on(0), reach: on(17) - 1us }.count() == 1
+  expect Schedule { plan: long_plan, start: on(0), reach: on(17) }.count() == 2
 }
 
 test "windows are exact from one end of time to the other" {
   finest = Plan { training: :expanding(1us), test: 1us, step: 1us, gap: 0s }
-  schedule = Schedule { plan: finest, start: first_moment, end: last_moment - 1us }
+  schedule = Schedule { plan: finest, start: first_moment, reach: last_moment - 1us }
   expect schedule.count() == (1 << 60) - 1
   expect schedule.window(schedule.count() - 1) == Window {
     training: Period { start: first_moment, end: last_moment - 1us },

@@ -24,16 +24,17 @@ spec fn is_later_call(
   time: Moment,
 ) -> Bool {
   adds_only_later_data(before, after, time)
-    and ((as_of is none and later is none) or (end_of(after, later) is some(now) and now >= time))
+    and ((as_of is none and later is none)
+      or (reach_of(after, later) is some(reach) and reach >= time))
 }
 
 // The second call's `as_of` is before one of the fold's test outcomes that the first call counted.
 // It then knows less about that fold, which may be waiting again.
 spec fn hides_outcome(fold: Fold, items: [Item], as_of: Moment?, later: Moment?) -> Bool {
-  later is some(now) and any position in fold.test {
+  later is some(cutoff) and any position in fold.test {
     items.get(position) is some(item)
       and item.known is some(known)
-      and now < known
+      and cutoff < known
       and (as_of is not some(then) or known <= then)
   }
 }
@@ -48,8 +49,8 @@ pub proof fn split_keeps_complete_folds(
   later: Moment?,
   plan: Plan,
 ) {
-  require end_of(before, as_of) is some(reached)
-    and is_later_call(before, as_of, after, later, reached)
+  require reach_of(before, as_of) is some(reach)
+    and is_later_call(before, as_of, after, later, reach)
   claim if split(before, plan, as_of) returns first and split(after, plan, later) returns second {
     (every fold in first.usable {
       second.usable.has(fold) or (as_of is none and hides_outcome(fold, before, as_of, later))
@@ -65,23 +66,23 @@ pub proof fn split_keeps_complete_folds(
 
   if split(before, plan, as_of) returns first
       and split(after, plan, later) returns second
-      and end_of(before, as_of) is some(reached) {
+      and reach_of(before, as_of) is some(reach) {
     prove every fold in first.usable {
       second.usable.has(fold) or hides_outcome(fold, before, as_of, later)
     } by {
-      complete_fold_is_kept(fold, second, before, as_of, after, later, plan, reached)
+      complete_fold_is_kept(fold, second, before, as_of, after, later, plan, reach)
     }
 
     prove every fold in first.too_small {
       second.too_small.has(fold) or hides_outcome(fold, before, as_of, later)
     } by {
-      complete_fold_is_kept(fold, second, before, as_of, after, later, plan, reached)
+      complete_fold_is_kept(fold, second, before, as_of, after, later, plan, reach)
     }
 
     prove every fold in first.too_many_overdue {
       second.too_many_overdue.has(fold) or hides_outcome(fold, before, as_of, later)
     } by {
-      complete_fold_is_kept(fold, second, before, as_of, after, later, plan, reached)
+      complete_fold_is_kept(fold, second, before, as_of, after, later, plan, reach)
     }
   }
 }
@@ -94,8 +95,8 @@ pub proof fn splitter_keeps_complete_folds(
   plan: Plan,
   number: Int,
 ) {
-  require end_of(before, as_of) is some(reached)
-    and is_later_call(before, as_of, after, later, reached)
+  require reach_of(before, as_of) is some(reach)
+    and is_later_call(before, as_of, after, later, reach)
   claim if Splitter(before, plan, as_of) returns first
       and Splitter(after, plan, later) returns second {
     if 0 <= number < first.fold_count() and first.fold(number).is_complete() {
@@ -105,8 +106,8 @@ pub proof fn splitter_keeps_complete_folds(
     }
   }
 
-  if end_of(before, as_of) is some(reached) {
-    splitter_keeps_earlier_folds(before, as_of, after, later, plan, number, reached)
+  if reach_of(before, as_of) is some(reach) {
+    splitter_keeps_earlier_folds(before, as_of, after, later, plan, number, reach)
   }
 }
 
@@ -238,7 +239,7 @@ proof fn layout_is_kept(
     is_fold_of(fold, before, plan, as_of),
     fold.is_complete()
   claim start_of(after, plan) == start_of(before, plan)
-  claim end_of(after, later) is some(now) and is_closed_by(now, fold, before, plan)
+  claim reach_of(after, later) is some(reach) and is_closed_by(reach, fold, before, plan)
   claim is_laid_out(fold.number, after, plan, later)
 }
 
@@ -264,8 +265,8 @@ proof fn complete_fold_is_fixed(
   // The window stays where it was, and all that's new comes after it.
   prove again.window == fold.window and adds_only_later_data(before, after, time)
 
-  if end_of(before, as_of) is some(end) and end_of(after, later) is some(now) {
-    sets_are_fixed(fold, again, before, end, after, now, plan, time)
+  if reach_of(before, as_of) is some(first_reach) and reach_of(after, later) is some(second_reach) {
+    sets_are_fixed(fold, again, before, first_reach, after, second_reach, plan, time)
   }
 }
 
@@ -273,18 +274,20 @@ proof fn sets_are_fixed(
   fold: Fold,
   again: Fold,
   before: [Item],
-  end: Moment,
+  first_reach: Moment,
   after: [Item],
-  now: Moment,
+  second_reach: Moment,
   plan: Plan,
   time: Moment,
 ) {
   require again.window == fold.window
   require fold.window.training.end <= fold.window.test.start < fold.window.test.end
   require adds_only_later_data(before, after, time)
-  require is_closed_by(time, fold, before, plan), is_closed_by(now, fold, before, plan)
-  require has_final_test_set(fold.window, before, plan, end, none), ends_in_time(plan, now)
-  require has_right_sets(fold, before, plan, end), has_right_sets(again, after, plan, now)
+  require is_closed_by(time, fold, before, plan), is_closed_by(second_reach, fold, before, plan)
+  require has_final_test_set(fold.window, before, plan, first_reach, none),
+    ends_in_time(plan, second_reach)
+  require has_right_sets(fold, before, plan, first_reach),
+    has_right_sets(again, after, plan, second_reach)
   claim again.training == fold.training
   claim again.test == fold.test
   claim again.overdue == fold.overdue

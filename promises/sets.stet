@@ -123,9 +123,9 @@ pub proof fn split_loses_no_item(items: [Item], plan: Plan, as_of: Moment?) {
     every fold in folds.listed() { loses_no_item(fold, items) }
   }
 
-  if split(items, plan, as_of) returns folds and end_of(items, as_of) is some(end) {
+  if split(items, plan, as_of) returns folds and reach_of(items, as_of) is some(reach) {
     prove every fold in folds.listed() { loses_no_item(fold, items) } by {
-      right_sets_lose_no_item(fold, items, plan, end)
+      right_sets_lose_no_item(fold, items, plan, reach)
     }
   }
 }
@@ -135,15 +135,15 @@ pub proof fn splitter_loses_no_item(items: [Item], plan: Plan, as_of: Moment?, n
     if 0 <= number < splitter.fold_count() { loses_no_item(splitter.fold(number), items) }
   }
 
-  if Splitter(items, plan, as_of) returns splitter and end_of(items, as_of) is some(end) {
+  if Splitter(items, plan, as_of) returns splitter and reach_of(items, as_of) is some(reach) {
     if 0 <= number < splitter.fold_count() {
-      right_sets_lose_no_item(splitter.fold(number), items, plan, end)
+      right_sets_lose_no_item(splitter.fold(number), items, plan, reach)
     }
   }
 }
 
-proof fn right_sets_lose_no_item(fold: Fold, items: [Item], plan: Plan, end: Moment) {
-  require has_right_sets(fold, items, plan, end)
+proof fn right_sets_lose_no_item(fold: Fold, items: [Item], plan: Plan, reach: Moment) {
+  require has_right_sets(fold, items, plan, reach)
   require fold.window.training.start <= fold.window.training.end
   require fold.window.training.end <= fold.window.test.start <= fold.window.test.end
   claim loses_no_item(fold, items)

@@ -8,11 +8,11 @@ spec fn never_passes(wait: Duration, position: Size, items: [Item], plan: Plan) 
 }
 
 // Nobody waits for a fold longer than the deadline. It then scores no late item, and it never gives
-// up on one whose outcome was on time, or still could be. `end` is the time that the data reaches.
-spec fn keeps_deadline(fold: Fold, items: [Item], plan: Plan, end: Moment) -> Bool {
+// up on one whose outcome was on time, or still could be.
+spec fn keeps_deadline(fold: Fold, items: [Item], plan: Plan, reach: Moment) -> Bool {
   wait = plan.deadline else return fold.overdue.is_empty()
   (if fold.status is :test_period_open | :outcomes_pending {
-    end - fold.window.test.end < wait
+    reach - fold.window.test.end < wait
   } else {
     every position in fold.test {
       settled_within(wait, position, items)
@@ -21,7 +21,7 @@ spec fn keeps_deadline(fold: Fold, items: [Item], plan: Plan, end: Moment) -> Bo
   })
     and every position in fold.overdue {
       items.get(position) is some(item)
-        and end - item.began > wait
+        and reach - item.began > wait
         and not settled_within(wait, position, items)
     }
 }
@@ -29,13 +29,13 @@ spec fn keeps_deadline(fold: Fold, items: [Item], plan: Plan, end: Moment) -> Bo
 pub proof fn split_keeps_deadline(items: [Item], plan: Plan, as_of: Moment?) {
   claim if split(items, plan, as_of) returns folds {
     every fold in folds.listed() {
-      end_of(items, as_of) is some(end) and keeps_deadline(fold, items, plan, end)
+      reach_of(items, as_of) is some(reach) and keeps_deadline(fold, items, plan, reach)
     }
   }
 
-  if split(items, plan, as_of) returns folds and end_of(items, as_of) is some(end) {
-    prove every fold in folds.listed() { keeps_deadline(fold, items, plan, end) } by {
-      right_fold_keeps_deadline(fold, items, plan, end, as_of)
+  if split(items, plan, as_of) returns folds and reach_of(items, as_of) is some(reach) {
+    prove every fold in folds.listed() { keeps_deadline(fold, items, plan, reach) } by {
+      right_fold_keeps_deadline(fold, items, plan, reach, as_of)
     }
   }
 }
@@ -43,13 +43,14 @@ pub proof fn split_keeps_deadline(items: [Item], plan: Plan, as_of: Moment?) {
 pub proof fn splitter_keeps_deadline(items: [Item], plan: Plan, as_of: Moment?, number: Int) {
   claim if Splitter(items, plan, as_of) returns splitter {
     if 0 <= number < splitter.fold_count() {
-      end_of(items, as_of) is some(end) and keeps_deadline(splitter.fold(number), items, plan, end)
+      reach_of(items, as_of) is some(reach)
+        and keeps_deadline(splitter.fold(number), items, plan, reach)
     }
   }
 
-  if Splitter(items, plan, as_of) returns splitter and end_of(items, as_of) is some(end) {
+  if Splitter(items, plan, as_of) returns splitter and reach_of(items, as_of) is some(reach) {
     if 0 <= number < splitter.fold_count() {
-      right_fold_keeps_deadline(splitter.fold(number), items, plan, end, as_of)
+      right_fold_keeps_deadline(splitter.fold(number), items, plan, reach, as_of)
     }
   }
 }
@@ -58,23 +59,23 @@ proof fn right_fold_keeps_deadline(
   fold: Fold,
   items: [Item],
   plan: Plan,
-  end: Moment,
+  reach: Moment,
   as_of: Moment?,
 ) {
-  require plan.is_valid(), end_of(items, as_of) == end, is_fold_of(fold, items, plan, as_of)
-  claim keeps_deadline(fold, items, plan, end)
+  require plan.is_valid(), reach_of(items, as_of) == reach, is_fold_of(fold, items, plan, as_of)
+  claim keeps_deadline(fold, items, plan, reach)
 }
 
 // Nobody chases outcomes for nothing. Once its test period is over, a fold is called too small if
 // it is, unless it's waiting for an item that could still become overdue. No other fold is.
 spec fn is_judged_for_size(fold: Fold, items: [Item], plan: Plan, as_of: Moment?) -> Bool {
-  is_over = end_of(items, as_of) is some(end) and end >= fold.window.test.end
+  is_over = reach_of(items, as_of) is some(reach) and reach >= fold.window.test.end
   is_short = fold.training.size < plan.min_training or fold.test.size < plan.min_test
   may_change = plan.deadline is some(wait) and any position in fold.test {
     items.get(position) is some(item)
       and not never_passes(wait, position, items, plan)
       and (not settled_within(wait, position, items)
-        or (item.known is some(known) and as_of is some(now) and now < known))
+        or (item.known is some(known) and as_of is some(cutoff) and cutoff < known))
   }
 
   (fold.status is :too_small(_)) == (is_over and is_short and not may_change)
@@ -89,14 +90,14 @@ spec fn can_be_scored(fold: Fold, items: [Item], plan: Plan, as_of: Moment?) -> 
     and every position in fold.training + fold.test {
       items.get(position) is some(item)
         and item.known is some(known)
-        and (as_of is not some(now) or known <= now)
+        and (as_of is not some(cutoff) or known <= cutoff)
     }
 }
 
 // Every good fold is offered, and no other. It's usable exactly when its test period is over, it
 // can be scored and none of its test items was late.
 spec fn is_offered_if_good(fold: Fold, items: [Item], plan: Plan, as_of: Moment?) -> Bool {
-  is_over = end_of(items, as_of) is some(end) and end >= fold.window.test.end
+  is_over = reach_of(items, as_of) is some(reach) and reach >= fold.window.test.end
   is_on_time = plan.deadline is not some(wait)
     or every position in fold.test { settled_within(wait, position, items) }
   (fold.status is :usable) == (is_over and is_on_time and can_be_scored(fold, items, plan, as_of))

@@ -53,11 +53,11 @@ fn model(rows: [Row], settings: Settings, as_of: Hour?) -> List<Fold> {
   var folds = List<Fold>()
   hours = rows.map(row => row.began)
   start = (settings.start else hours.min()) else return folds
-  now = (as_of else hours.max()) else return folds
+  reach = (as_of else hours.max()) else return folds
 
   var from: Int = start, until: Int = start + settings.training
-  while until + settings.gap <= now {
-    folds.push(model_fold(rows, settings, folds.size, from, until, now, as_of))
+  while until + settings.gap <= reach {
+    folds.push(model_fold(rows, settings, folds.size, from, until, reach, as_of))
     until += settings.step
     if settings.is_rolling { from += settings.step }
   }
@@ -71,7 +71,7 @@ fn model_fold(
   number: Int,
   from: Int,
   until: Int,
-  now: Int,
+  reach: Int,
   as_of: Hour?,
 ) -> Fold {
   test_start = until + settings.gap
@@ -85,12 +85,12 @@ fn model_fold(
       if hour >= test_start
           and is_late
           and settings.deadline is some(limit)
-          and now > hour + limit {
+          and reach > hour + limit {
         overdue.push(position)
       } else if hour >= test_start {
         test.push(position)
         if row.wait is none or is_late { is_waiting = true }
-        if row.wait is some(wait) and as_of is some(asked) and hour + wait > asked {
+        if row.wait is some(wait) and as_of is some(cutoff) and hour + wait > cutoff {
           is_waiting = true
         }
       } else if hour >= until {
@@ -124,7 +124,7 @@ fn model_fold(
   // Every deadline here can pass, and would then take a waiting item out of the test set.
   may_change = is_waiting and settings.deadline is not none
   if shortage.training + shortage.test > 0 and not may_change { status = :too_small(shortage) }
-  if now < test_end { status = :test_period_open }
+  if reach < test_end { status = :test_period_open }
 
   window = Window {
     training: Period { start: at(from), end: at(until) },
