@@ -51,10 +51,10 @@ test "an as_of later than the export makes a half-filled fold look complete" {
   folds = folds_of(items[..7], short_plan, on(7))
   expect folds.size == 1 and folds[0].status == :test_period_open and folds[0].test == [6]
 
-  later = folds_of(items[..7], short_plan, on(14))
+  premature = folds_of(items[..7], short_plan, on(14))
   too_small = Status.too_small(Shortage { training: 0, test: 1 })
-  expect later[0].status == :usable and later[0].test == [6]
-  expect later[1..4].all(fold => fold.status == too_small)
+  expect premature[0].status == :usable and premature[0].test == [6]
+  expect premature[1..4].all(fold => fold.status == too_small)
 }
 
 test "an as_of later than the export makes an open item overdue too soon" {

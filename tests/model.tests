@@ -183,12 +183,13 @@ test "setting as_of back gives the complete folds of that date" (
   positions = List<Size>.filled_by(items.size, position => position)
   for hour in -3..=21 {
     // The records of that date have what happened at the hour itself.
-    then = walkforward.split(seen_before(items, hour + 1), settings.plan(), at(hour))
+    original = walkforward.split(seen_before(items, hour + 1), settings.plan(), at(hour))
     places = positions.filter(position => rows[position].began <= hour)
     replayed = walkforward.split(items, settings.plan(), at(hour))
-    expect replayed.usable == then.usable.map(fold => renumbered(fold, places))
-    expect replayed.too_small == then.too_small.map(fold => renumbered(fold, places))
-    expect replayed.too_many_overdue == then.too_many_overdue.map(fold => renumbered(fold, places))
+    expect replayed.usable == original.usable.map(fold => renumbered(fold, places))
+    expect replayed.too_small == original.too_small.map(fold => renumbered(fold, places))
+    expect replayed.too_many_overdue
+      == original.too_many_overdue.map(fold => renumbered(fold, places))
   }
 }
 
