@@ -30,6 +30,8 @@ fn Schedule.judge(
   overdue: [Size],
   as_of: Moment?,
 ) -> Status {
+  proved require every position in test { position < items.size }
+
   if @reach < window.test.end { return :test_period_open }
 
   // A small fold only waits for an item that could become overdue, which would change the fold.
