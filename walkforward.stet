@@ -10,7 +10,7 @@ must not panic
 part schedule, timeline, deadline, purge, folds, status, refusals
 
 // The promises are proved of what a caller gets from `split` and from a Splitter. They're worded
-// apart from the terms that the code's own claims use, so that a slip in those would show there.
+// apart from the terms that the code's own claims use, so that a slip in those would show.
 part promises/common, promises/inputs
 part promises/sets, promises/statuses      // These are about one call.
 part promises/later_data, promises/replay  // These compare two calls.
@@ -66,9 +66,9 @@ pub type Splitter {
   timeline: Timeline,
   // It's none if there are no items to take a missing `start` or `as_of` from.
   schedule: Schedule?,
-  // The schedule's `reach` decides which test periods and deadlines have passed. It's the same time
-  // as this, or else when the latest item began. But only the caller's own `as_of` is a cutoff for
-  // outcomes, so an outcome that's after the reach counts if this is none.
+  // An outcome dated after this cutoff isn't known yet. The schedule's `reach` only decides which
+  // test periods and deadlines have passed. They're the same time if the caller gave `as_of`.
+  // Otherwise there's no cutoff, and the reach is when the latest item began.
   as_of: Moment?,
 }
 
