@@ -1,12 +1,14 @@
 # walkforward
-Training windows without leaks, as a Stet package. To test a forecast honestly, you fit it on the past and score it on what came next, many times over. This package lays out those pairs of training and test sets, called folds, and purges the past items whose outcomes weren't known in time.
+This Stet package cuts timestamped items into training and test sets, so that you can test a forecast without letting it see the future.
+
+To test a forecast honestly, you fit it on the past and score it on what came next, many times over. Each such pair of training and test sets is called a *fold*. The package lays out the folds, with a safety gap before each test period. It also *purges*, or leaves out, each past item whose outcome wasn't known when that gap began. The training period can either roll forward or expand:
 
     fold 0   [ training    )gap[ test )
     fold 1           [ training    )gap[ test )     rolling
     fold 1   [ training            )gap[ test )     expanding
 
 ## Using it
-Add it to your project with `stet add PATH_TO_THIS_FOLDER forecast/walkforward`. Your program can begin with `must not panic` and be released, as long as it only asks for folds that exist.
+Add it to your project with `stet add PATH_TO_THIS_FOLDER forecast/walkforward`. Then put this program in src/main.stet, and run it with `stet run`.
 
 ```stet
 import forecast/walkforward { Item, Plan }
@@ -35,6 +37,7 @@ fn main() {
   Console.print("{folds.too_small.size} too small, {folds.incomplete.size} incomplete")
 }
 ```
+It prints this:
 ```text
 train on [0, 1, 2], test on [6, 7]
   purged 3: known_in_gap
@@ -46,10 +49,15 @@ train on [2, 3, 4], test on [8, 9]
   purged 7: began_in_gap
 0 too small, 3 incomplete
 ```
-A fold gives positions in your list, in the order that the items began. Your list needn't be sorted. demo/main.stet goes on to fit and score a forecast.
+`split` takes three things.
+- Each **item** says when it began, and when its outcome became known. For a repair, those would be when it was opened and closed. Your list needn't be sorted.
+- The **plan** gives the lengths of the periods, the step between folds and the gap. It may also set a **`deadline`**, which is how long you'll wait for an item's outcome. A test item whose deadline passes without one is *overdue*, and is left out of the test set.
+- **`as_of`** is the time that your data reaches. It says that you've given every item that began before then, and every outcome that was known before then. It's optional, but it's safer to give it.
+
+A fold lists its items by their positions in your list, in the order that they began. It's **complete** once the data reaches the end of its test period and it's no longer waiting for any outcome. Later data won't change it then. A complete fold is **usable** if it has enough items, and not too many are overdue. demo/main.stet goes on to fit and score a forecast on the usable folds.
 
 ### Before you use your own data
-The package can't warn you of any of these.
+Check these five things, since the package can't warn you of any of them.
 
 **Include the items that have no outcome yet,** with `known: none`. If you only add an item once it has finished, it may land in a fold that looked complete.
 
@@ -67,7 +75,7 @@ The package can't warn you of any of these.
 | `training` | `:rolling(length)` keeps its length. `:expanding(length)` starts at that length and grows. |
 | `test` | The length of each test period. |
 | `step` | How far each test period starts after the one before. |
-| `gap` | The safety gap between the training and test periods. It may be `0s`. |
+| `gap` | The safety gap between the training and test periods. It isn't part of either length, and may be `0s`. |
 | `start` | When the first training period starts. By default, when the earliest item began. |
 | `min_training`, `min_test` | How many items a fold needs, after purging. Both are 1 by default. |
 | `deadline` | How long after an item began you'll wait for its outcome. It may be `0s`. By default there's none. |
@@ -77,17 +85,17 @@ The package can't warn you of any of these.
 An item belongs to the period in which it began. A period includes its start and not its end.
 
 ### What comes back
+`split` returns four lists, and each fold is in one of them.
+
 | List | A fold's `status` | Meaning |
 |-|-|-|
 | `usable` | `:usable` | It's complete, large enough and within `max_overdue`. |
 | `too_small` | `:too_small(shortage)` | It's complete, and `shortage` says how many items each set lacks. Some of its test items may have no outcome yet. |
 | `too_many_overdue` | `:too_many_overdue` | It's complete and large enough, but more than `max_overdue` percent of the items that began in its test period are overdue. |
 | `incomplete` | `:test_period_open` | The data doesn't reach the end of its test period. |
-| `incomplete` | `:outcomes_pending` | Its test period is over, but one of its test items has no outcome, or has one dated after `as_of` or after its deadline. The fold is large enough, or else that item's deadline can pass. |
+| `incomplete` | `:outcomes_pending` | Its test period is over, but one of its test items has no outcome, or has one dated after `as_of` or after its deadline. The fold is large enough, or else that item could still become overdue. |
 
-A fold's size is judged as soon as the data reaches the end of its test period. So **a fold in `too_small` may have test items with no outcome yet.** They stay in `test`, and count toward `min_test`.
-
-With a `deadline`, a small fold is still `:outcomes_pending` until each test item has its outcome or is overdue, since an item that became overdue would change it. It doesn't wait for a deadline so near the end of time, or beyond it, that no data could pass it.
+A fold's size is judged as soon as the data reaches the end of its test period, and no sooner. So **a fold in `too_small` may have test items with no outcome yet.** They stay in `test`, and count toward `min_test`. A small fold only waits for an item that could still become overdue, since that would change the fold.
 
 | Why an item was purged | Meaning |
 |-|-|
@@ -100,15 +108,15 @@ With a `deadline`, a small fold is still `:outcomes_pending` until each test ite
 An item gets the first of these reasons that applies.
 
 ### How far the data reaches
-`as_of` says that you've given every item that began before that time, and every outcome that was known before it. If your outcomes are recorded late, pass the time up to which they're all in. It decides which test periods have begun and ended, which outcomes are known and which deadlines have passed.
+`as_of` decides which test periods have begun and ended, which outcomes are known and which deadlines have passed. If your outcomes are recorded late, pass the time up to which they're all in.
 - An outcome dated after `as_of` isn't known yet, so a fold that tests its item treats it as `none`. One dated exactly at `as_of` is known.
 - Without `as_of`, every outcome that you give counts, even one after the latest item began, unless it misses its deadline. So pass it if you work dates out from a forecast's horizon, or write a date such as 31 December 9999 for "still open".
 - It hides no items. An open test period lists those that began after `as_of` too.
 - To replay history, set `as_of` back. You needn't remove the later items and outcomes to get the complete folds of that date.
-- A call whose `as_of` is before one of a fold's test outcomes that the call before it counted is a replay of an earlier time, and not later data for that fold, even if that call gave no `as_of`. So a fold that was complete can be waiting for outcomes again.
 
 **Pass `as_of` and the plan's `start` if a date could be wrong.** Without them, the data is taken to run from when the earliest item began to when the latest did.
 - One item dated far ahead closes every test period before it, so a half-filled fold can be offered as usable, and then change. With a deadline, it also makes the open test items overdue too soon.
+- One item that's older than all the others moves every fold.
 - One dated far ahead or far back makes an empty fold for every step in between. With a step of a minute, a stray date in 1970 costs `split` about 5 GB. A Splitter's `fold_count()` counts the folds without making them.
 
 ### A deadline for outcomes
@@ -184,7 +192,7 @@ for number in 0..splitter.fold_count() {
 ```
 
 ## What's proved
-These hold for all inputs, of both `split` and `Splitter`.
+These hold for all inputs, of both `split` and `Splitter`. The claims are on the public functions, and in promises/.
 
 **What's in a fold**
 - No training item's outcome becomes known later than the gap before its test period.
@@ -198,30 +206,35 @@ These hold for all inputs, of both `split` and `Splitter`.
 **A fold's status**
 - Each fold has the status that the table above gives it.
 - A fold is usable exactly when its test period is over, it has enough items, it's within `max_overdue`, and each training and test item has an outcome. If you give `as_of`, each had it by then. If you don't, even an outcome dated in the future counts. With a deadline, the test outcomes also have to be on time.
-- A fold is too small exactly when its test period is over, it has too few training or test items, and it isn't waiting for an item whose deadline can pass.
+- A fold is too small exactly when its test period is over, it has too few training or test items, and it isn't waiting for an item that could still become overdue.
 - With a deadline, a fold is complete at the latest when the data reaches that long after its test period ends.
-- With a deadline, every test item of a complete fold had its outcome on time. The one exception is an item in a too-small fold whose deadline is too far off for any data to pass.
+- With a deadline, every test item of a complete fold had its outcome on time. The one exception is that a small fold doesn't wait for an item whose deadline can never pass. That's a deadline beyond the last time that a Moment can hold, or within a test length of it, since data that reached past it would be refused.
 
 **Calling again with the same plan**
 - Later data never changes a complete fold, even when an overdue item's outcome arrives. Data is later if none of it is earlier than the time that the first call's data reached. The second call has to reach at least as far.
 - A record that arrives out of order doesn't change a complete fold whose test period had ended by the record's date. The data still has to reach the end of that period. If the fold has overdue items, both that date and the time that the data reaches have to be past their deadlines.
 - If you set `as_of` back, you get the complete folds that this `as_of` would have given on that date, without the later items and outcomes. Only the items' positions may differ, as long as the earlier items are in the same order.
 
-The first two of those cover adding items at the end of the list, and filling in outcomes that were `none`. They don't cover changing a date that you've already given, even a stand-in such as 31 December 9999. Nor do they cover a replay: if the first call counted a test outcome and the second has an `as_of` before it, that fold can be waiting again. In all three, the call with more data can still be refused, if that data has one of the Problems above.
+The first two of those cover adding items at the end of the list, and filling in outcomes that were `none`. A complete fold can still change in these ways:
+- You add a record of something earlier than those two allow. That's a correction, and not later data.
+- You change a date that you've already given, even a stand-in such as 31 December 9999.
+- The second call's `as_of` is before one of the fold's test outcomes that the first call counted, even if the first gave no `as_of`. That hides the outcome, so the fold can be waiting again. An overdue item's outcome isn't a test outcome.
+
+In all three promises, the call with more data can still be refused, if that data has one of the Problems above.
 
 **Refusals**
 - Input is refused exactly when one of the Problems above applies. The refusal names the first that does, and for `:known_before_began`, the first such item.
 - A Plan or an Item can be built from any times and lengths, and any `min_training` and `min_test` from 0 to 2^56. A minimum outside that range, such as a negative one, isn't a Problem: your own code panics as it builds the Plan.
-- Every call ends. Nothing in the package panics, given enough memory and a fold number in `0..fold_count()`.
+- Every call ends. Nothing in the package panics, given enough memory and a fold number in `0..fold_count()`. That number is checked on every call of `fold`, which panics if it's out of range.
 
 The proofs take some of Stet's standard library on trust. Speed and memory aren't proved. Nothing can check that your times are true, or that you've given every item and outcome.
 
-These are only tested:
-- That a complete fold keeps the same items if later ones are added at the front of the list. Their positions move, of course.
-- The wording of each refusal's message, and the defaults of `start`, `as_of`, `min_training`, `min_test`, `deadline`, `max_overdue` and `mature_training`.
-- The demo, and the three examples on this page, which test/readme.sh runs in a new project.
-- That giving dates as advised above keeps the whole gap, and keeps each item in its own day's fold.
-- That a program that says `must not panic` can be released. test/release.sh releases three in a new project, one of which calls every public function with any items and plan, and any fold number in range.
-- That a million items are split within 30 s of CPU time. It takes a second or two.
+## What's only tested
+- Your program can begin with `must not panic` and be released, as long as it only asks for folds that exist. test/release.sh releases three such programs in a new project. One calls every public function with any items and plan, and any fold number in range.
+- A complete fold keeps the same items if later ones are added at the front of the list, though their positions move.
+- Giving dates as advised above keeps the whole gap, and keeps each item in its own day's fold.
+- The defaults are as this page gives them, and each refusal's message has the intended wording.
+- The demo works, and the three examples on this page run as shown. test/readme.sh runs them in a new project.
+- A million items are split within 30 s of CPU time. It takes a second or two.
 
-The tests also compare the package with a slow model. That a fold number is in range is checked on every call of `fold`, which panics if it isn't.
+The tests also compare the package with a slow model. `stet prove` checks the proofs, and `stet test --scripts` runs all the tests.
