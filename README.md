@@ -215,8 +215,8 @@ These hold for all inputs, of both `split` and `Splitter`. The claims are on the
 - A record that arrives out of order doesn't change a complete fold whose test period had ended by the record's date. The data still has to reach the end of that period. If the fold has overdue items, both that date and the time that the data reaches have to be past their deadlines.
 - If you set `as_of` back, you get the complete folds that this `as_of` would have given on that date, without the later items and outcomes. Only the items' positions may differ, as long as the earlier items are in the same order.
 
-The first two of those cover adding items at the end of the list, and filling in outcomes that were `none`. A complete fold can still change in these ways:
-- You add a record of something earlier than those two allow. That's a correction, and not later data.
+The first two of those cover adding items at the end of the list, and filling in outcomes that were `none`. They don't cover these cases, in which a complete fold can change:
+- You add an item or an outcome that's dated earlier than they allow. That's a correction, and not later data.
 - You change a date that you've already given, even a stand-in such as 31 December 9999.
 - The second call's `as_of` is before one of the fold's test outcomes that the first call counted, even if the first gave no `as_of`. That hides the outcome, so the fold can be waiting again. An overdue item's outcome isn't a test outcome.
 
